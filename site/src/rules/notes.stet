@@ -1,0 +1,63 @@
+// The answers that have been given about one strip.
+import ./faults { Fault }
+import ./questions { Answer, Question }
+import ./suspects
+
+// The answers are in the order that they were given, and no question has two.
+pub type Notes { pub readonly answers: List<Answer> }
+  claim every later in 0..@answers.size {
+    every earlier in 0..later { @answers[earlier].question() != @answers[later].question() }
+  }
+
+pub fn Notes.new() -> Notes { Notes { answers: [] } }
+
+pub fn Notes.answer_to(self, question: Question) -> Answer? {
+  @answers.first_where(answer => answer.question() == question)
+}
+
+// Adds an answer, in place of any earlier one to its question.
+pub fn Notes.record(edit self, answer: Answer) {
+  claim @answers.last() == answer
+  claim every other in @answers { other == answer or (old @answers).has(other) }
+  claim every other in old @answers { other.question() == answer.question() or @answers.has(other) }
+
+  @withdraw(answer.question())
+  @answers.push(answer)
+}
+
+pub fn Notes.withdraw(edit self, question: Question) {
+  claim every answer in @answers { answer.question() != question and (old @answers).has(answer) }
+  claim every answer in old @answers { answer.question() == question or @answers.has(answer) }
+
+  if @answers.find_where(answer => answer.question() == question) is some(at) {
+    _ = @answers.remove(at)
+  }
+}
+
+// "Can't tell" loses no suspect even when it replaces an earlier answer.
+pub proof fn doubt_eliminates_nothing(faults: [Fault], notes: Notes, question: Question) {
+  claim every fault in suspects.remaining(faults, notes.answers) {
+    suspects.remaining(faults, notes.after(:cant_tell(question)).answers).has(fault)
+  }
+}
+
+// The notes as they would be with this answer.
+pub fn Notes.after(self, answer: Answer) -> Notes {
+  var changed = self
+  changed.record(answer)
+  changed
+}
+
+test "a second answer to a question replaces the first" {
+  notes = Notes().after(:saw(:hole)).after(:saw(:top)).after(:saw(:dent))
+  expect notes.answers == [:saw(:top), :saw(:dent)]
+  expect notes.answer_to(:shape) == Answer.saw(:dent)
+  expect notes.answer_to(:light) is none
+}
+
+test "withdrawing an answer leaves the others in order" {
+  var notes = Notes().after(:saw(:hole)).after(:saw(:top)).after(:cant_tell(:light))
+  notes.withdraw(:shape)
+  notes.withdraw(:shape)
+  expect notes.answers == [:saw(:top), :cant_tell(:light)]
+}

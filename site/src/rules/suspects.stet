@@ -1,0 +1,95 @@
+// Which faults the answers leave under suspicion, and why a part has been ruled out.
+import ./faults { Fault }
+import ./machine { Part }
+import ./questions { Answer, Reading }
+
+pub fn fits(fault: Fault, answer: Answer) -> Bool {
+  match answer {
+    :saw(sign) => fault.signs.has(sign)
+    :measured(reading) => fault.spacing_mm() is some(spacing) and reading.allows(spacing)
+    :cant_tell(_) => true
+  }
+}
+
+// The faults that fit every answer. They keep their order, since a closer fit isn't a better one.
+pub fn remaining(faults: [Fault], answers: [Answer]) -> List<Fault> {
+  claim every fault in result { faults.has(fault) }
+  claim every fault in faults {
+    result.has(fault) == every answer in answers { fits(fault, answer) }
+  }
+
+  faults.filter(fault => answers.all(answer => fits(fault, answer)))
+}
+
+pub fn parts_of(faults: [Fault]) -> List<Part> {
+  claim every part: Part {
+    result.has(part) == any fault in faults { fault.part == part }
+  }
+
+  Part.all.filter(part => faults.any(fault => fault.part == part))
+}
+
+// The answer that ruled out the last of some faults, with those that had lasted until then.
+pub data Dismissal { answer: Answer, last_faults: List<Fault> }
+
+// Given one part's faults, this is why the part is out. It's none while the part is a suspect.
+pub fn dismissal(faults: [Fault], answers: [Answer]) -> Dismissal? {
+  claim if not faults.is_empty() {
+    (result is none) == not remaining(faults, answers).is_empty()
+  }
+
+  claim if result is some(found) {
+    answers.has(found.answer)
+      and not found.last_faults.is_empty()
+      and every fault in found.last_faults { faults.has(fault) and not fits(fault, found.answer) }
+  }
+
+  for at, answer in answers {
+    last_faults = remaining(faults, answers[..at])
+    if not last_faults.is_empty() and not last_faults.any(fault => fits(fault, answer)) {
+      return Dismissal { answer, last_faults }
+    }
+  }
+
+  none
+}
+
+pub proof fn cant_tell_eliminates_nothing(faults: [Fault], answers: [Answer], at: Size) {
+  claim if answers.get(at) is some(:cant_tell(_)) {
+    every fault in faults {
+      remaining(faults, answers[..at + 1]).has(fault) == remaining(faults, answers[..at]).has(fault)
+    }
+  }
+}
+
+// A measurement keeps every suspect that's within its tolerance, however much closer another is,
+// and keeps no other.
+pub proof fn sizes_within_tolerance_stay_tied(faults: [Fault], answers: [Answer], at: Size) {
+  claim if answers.get(at) is some(:measured(tape)) {
+    every fault in remaining(faults, answers[..at]) {
+      remaining(faults, answers[..at + 1]).has(fault) == could_read(fault, tape)
+    }
+  }
+}
+
+// The harm to avoid is sending someone away from the part that's really at fault.
+pub proof fn true_answers_keep_the_culprit(faults: [Fault], answers: [Answer], culprit: Fault) {
+  require faults.has(culprit)
+  require every answer in answers { is_true_of(culprit, answer) }
+  claim parts_of(remaining(faults, answers)).has(culprit.part)
+}
+
+spec fn is_true_of(culprit: Fault, answer: Answer) -> Bool {
+  match answer {
+    :saw(sign) => any left in culprit.signs { left == sign }
+    :measured(tape) => could_read(culprit, tape)
+    :cant_tell(_) => true
+  }
+}
+
+// Whether a tape that's off by no more than its tolerance could give this reading.
+spec fn could_read(fault: Fault, tape: Reading) -> Bool {
+  turn_mm = fault.part.turn_mm else return false
+  error = tape.distance_mm - tape.gaps * turn_mm
+  fault.signs.has(:repeats) and -tape.tolerance_mm <= error <= tape.tolerance_mm
+}
