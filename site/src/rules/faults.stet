@@ -21,7 +21,7 @@ pub const known_faults: List<Fault> = [
   Fault {
     part: :headbox,
     title: "Slime breaking loose",
-    signs: [:scattered, :hole, :both, :glazed, :pale, :wanders],
+    signs: [:scattered, :hole, :both, :glazed, :plain, :pale, :wanders],
     check: "Look for slime at the waterline, and check that the biocide pump is dosing.",
   },
   Fault {
@@ -87,7 +87,7 @@ pub const known_faults: List<Fault> = [
   Fault {
     part: :bottom_felt,
     title: "Grit lodged in the nap",
-    signs: [:repeats, :hole, :dent, :underside, :both, :plain, :even, :wanders],
+    signs: [:repeats, :hole, :dent, :underside, :both, :rough, :plain, :even, :wanders],
     check: "Strobe the felt’s face after the suction box for a dark speck.",
   },
   Fault {
