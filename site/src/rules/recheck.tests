@@ -1,0 +1,39 @@
+import ./faults { known_faults }
+
+fn measured(distance_mm: u16) -> Answer { :measured(Reading { distance_mm }) }
+
+test "a spacing that matches no part is the one to recheck, even if it came first" {
+  answers = [measured(9_000), Answer.saw(:repeats), Answer.saw(:dent)]
+  expect doubts(known_faults, answers) == [[measured(9_000)]]
+}
+
+test "when either of two answers could be wrong, the eye is doubted before the tape" {
+  // The size rolls are 2,513 mm round, and only make streaks.
+  answers = [Answer.saw(:repeats), measured(2_513), Answer.saw(:hole)]
+  expect doubts(known_faults, answers) == [[Answer.saw(:hole)], [measured(2_513)]]
+
+  revived = fit_without([:saw(:hole)], known_faults, answers)
+  expect parts_of(revived) == [:top_size_roll, :bottom_size_roll]
+}
+
+test "the answer that shuts out more faults is doubted first" {
+  // "Unbroken" shuts out the twelve faults that make holes, and "hole" the eleven unbroken ones.
+  answers = [Answer.saw(:unbroken), Answer.saw(:hole)]
+  expect doubts(known_faults, answers) == [[Answer.saw(:unbroken)], [Answer.saw(:hole)]]
+}
+
+test "two answers are doubted together when neither would do alone" {
+  (unbroken, hole) = (Answer.saw(:unbroken), Answer.saw(:hole))
+  expect doubts(known_faults, [unbroken, hole, measured(9_000)])
+    == [[unbroken, measured(9_000)], [hole, measured(9_000)]]
+}
+
+test "twice a roll's size suggests a missed mark" {
+  found = miscounts(Reading { distance_mm: 3_770 }, known_faults)
+  expect found == [Miscount { gaps: 2, parts: [:calender_roll] }]
+}
+
+test "counting five marks as five gaps suggests four" {
+  found = miscounts(Reading { distance_mm: 7_540, gaps: 5 }, known_faults)
+  expect found == [Miscount { gaps: 4, parts: [:calender_roll] }]
+}
