@@ -14,18 +14,18 @@ pub table Section | label: Str {
 pub table Part      | label: Str          | section: Section | turn_mm: u16? {
   headbox           | "Headbox"           | :forming         | none
   breast_roll       | "Breast roll"       | :forming         | 2_388
-  wire              | "Wire"              | :forming         | 27_400
+  wire              | "Wire"              | :forming         | 14_360
   dandy_roll        | "Dandy roll"        | :forming         | 2_827
   couch_roll        | "Couch roll"        | :forming         | 3_142
-  bottom_felt       | "Bottom felt"       | :pressing        | 17_600
+  bottom_felt       | "Bottom felt"       | :pressing        | 9_500
   granite_roll      | "Granite roll"      | :pressing        | 3_456
   suction_roll      | "Suction roll"      | :pressing        | 3_157
-  top_felt          | "Top felt"          | :pressing        | 17_650
+  top_felt          | "Top felt"          | :pressing        | 9_530
   grooved_roll      | "Grooved roll"      | :pressing        | 2_812
   smooth_roll       | "Smooth roll"       | :pressing        | 2_843
-  top_dryer_felt    | "Top dryer felt"    | :drying          | 38_200
+  top_dryer_felt    | "Top dryer felt"    | :drying          | 21_440
   top_dryers        | "Top dryers"        | :drying          | 4_712
-  bottom_dryer_felt | "Bottom dryer felt" | :drying          | 37_500
+  bottom_dryer_felt | "Bottom dryer felt" | :drying          | 21_380
   bottom_dryers     | "Bottom dryers"     | :drying          | 4_712
   top_size_roll     | "Top size roll"     | :finishing       | 2_513
   bottom_size_roll  | "Bottom size roll"  | :finishing       | 2_513
