@@ -1,0 +1,33 @@
+figure { margin: 0.7rem 0 0; border-top: 2px solid var(--ink) }
+
+/* The labels can't be read much below this width, so a narrower screen scrolls sideways. */
+.scroller { overflow-x: auto }
+.plate { min-width: 70rem }
+
+/* The columns are as wide as the sections are in the drawing. */
+.sections {
+  display: grid;
+  grid-template-columns: 395fr 295fr 400fr 310fr;
+  margin: 0;
+  padding: 0;
+  list-style: none;
+  border-bottom: 1px solid var(--rule);
+}
+.sections li { padding: 0.2rem 0; color: var(--soft-ink); font-size: 0.78rem }
+.sections li + li { padding-left: 0.6rem; border-left: 1px solid var(--rule) }
+.sections .kicker { margin-right: 0.6rem; color: var(--ink) }
+
+/* A row has room for its longest reason, so that the page doesn't jump as parts are ruled out. */
+.labels { display: grid; grid-template-columns: repeat(10, minmax(0, 1fr)); min-height: 3.5rem }
+
+.label {
+  display: flex;
+  flex-direction: column;
+  margin-right: 0.6rem;
+  padding: 0.2rem 0;
+  font-size: 0.78rem;
+  line-height: 1.2;
+}
+.label b { color: var(--accent); font-size: 0.82rem }
+.above .label { justify-content: end; border-bottom: 1px solid }
+.below .label { justify-content: start; border-top: 1px solid }
