@@ -24,7 +24,9 @@ body { background: var(--page); color: var(--ink) }
 
 main { max-width: 92rem; margin: 0 auto; padding: 1.1rem clamp(1rem, 2.5vw, 2.25rem) 2rem }
 
-h1, h2, h3 { font-family: var(--serif); font-weight: 700; line-height: 1.12 }
+p { margin: 0 }
+
+h1, h2, h3 { margin: 0; font-family: var(--serif); font-weight: 700; line-height: 1.12 }
 
 .kicker {
   color: var(--soft-ink);
@@ -36,3 +38,11 @@ h1, h2, h3 { font-family: var(--serif); font-weight: 700; line-height: 1.12 }
 .masthead { display: flex; flex-wrap: wrap; align-items: baseline; gap: 0.3rem 1.5rem }
 .masthead h1 { font-size: clamp(1.7rem, 3vw, 2.4rem); letter-spacing: -0.015em }
 .masthead p { flex: 1 1 20rem; color: var(--soft-ink); font: 1.08rem/1.3 var(--serif) }
+
+.desk { margin-top: 0.4rem; padding-top: 1rem; border-top: 1px solid var(--ink) }
+
+#stage { container-type: inline-size; outline: none }
+#stage h2 { margin: 0.2rem 0 0.35rem; font-size: clamp(1.4rem, 2.2vw, 1.85rem) }
+
+.advice { margin-bottom: 0.8rem; font: 1.02rem/1.35 var(--serif) }
+.aside { color: var(--soft-ink); font-size: 0.8rem; line-height: 1.35 }

@@ -1,3 +1,5 @@
+import ./inquiry
+import ./views/asking { Asking }
 import ./views/figure { Figure }
 
 view Page() {
@@ -7,5 +9,10 @@ view Page() {
       <p>"Follow a mark in the sheet back to the roll, felt or wire that probably made it."</p>
     </header>
     <Figure/>
+    <div class="desk">
+      <section id="stage" tabindex="-1">
+        if inquiry.best_question is some(question) { <Asking question={question} key={question}/> }
+      </section>
+    </div>
   </main>
 }

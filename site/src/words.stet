@@ -1,9 +1,126 @@
-// How the page puts sizes, lists and answers into words.
+// How the page puts sizes, questions, answers and reasons into words.
+import ./rules/faults { Fault }
 import ./rules/machine { Part }
+import ./rules/questions { Answer, Question, Reading, Sign }
 
 pub fn millimeters(length: Int) -> Text { "{length.with_commas()} mm" }
+
+pub fn parts(count: Int) -> Text { count.with_noun("part", "parts") }
+
+// Joins items as in "a, b or c".
+pub fn listed(items: [Text], conjunction: Str) -> Text {
+  if items.size <= 1 { return items.join("") }
+  "{items[..items.size - 1].join(", ")} {conjunction} {items[items.size - 1]}"
+}
 
 pub fn size_of(part: Part) -> Text {
   turn_mm = part.turn_mm else return "Doesn’t turn"
   "{millimeters(turn_mm)} {if part.is_loop() { "loop" } else { "round" }}"
 }
+
+pub table prompt(question: Question) -> Str {
+  :rhythm  => "Does the mark repeat?"
+  :spacing => "How far apart are the marks?"
+  :shape   => "Is it a hole, a dent or a streak?"
+  :face    => "Which face shows it?"
+  :surface => "What is its surface like?"
+  :light   => "How does it look against the light?"
+  :track   => "Does it keep its distance from the edge?"
+}
+
+pub table advice(question: Question) -> Str {
+  :rhythm  => "Look along the whole strip. If it has just one mark, you can’t tell: a felt may come round only every 21 meters."
+  :spacing => "Lay the tape from one mark to the same point of a later one. Spanning several gaps gives a sharper answer."
+  :shape   => "Go by the clearest mark on the strip."
+  :face    => "Turn the strip over. The underside is the one that lay on the wire. For a hole, go by where its edge is lifted."
+  :surface => "Tilt the strip under a lamp, and run a finger over the mark. For a hole, try its rim."
+  :light   => "Hold the strip up to a lamp. For a hole, judge the paper just round it."
+  :track   => "Measure in from the same edge at several places. A roll stays put, while a felt or wire is steered from side to side."
+}
+
+pub table choice(sign: Sign) -> Str {
+  :repeats   => "Evenly spaced"
+  :scattered => "Scattered"
+  :unbroken  => "Unbroken"
+  :hole      => "A hole"
+  :dent      => "A dent"
+  :streak    => "A streak"
+  :top       => "The top"
+  :underside => "The underside"
+  :both      => "Both alike"
+  :glazed    => "Glazed"
+  :rough     => "Rough"
+  :plain     => "Unchanged"
+  :pale      => "Paler"
+  :dark      => "Darker"
+  :even      => "No different"
+  :steady    => "Holds one line"
+  :wanders   => "Wanders"
+}
+
+pub table meaning(sign: Sign) -> Str {
+  :repeats   => "It comes back at one distance."
+  :scattered => "It comes back with no rhythm."
+  :unbroken  => "It runs the length of the strip."
+  :hole      => "It goes right through."
+  :dent      => "It’s pressed in, but not through."
+  :streak    => "It’s a line or a smear."
+  :top       => "It’s plainer on the top face."
+  :underside => "It’s plainer on the wire side."
+  :both      => "It’s as plain on either face."
+  :glazed    => "It’s shinier than the sheet."
+  :rough     => "Its fibers are lifted or scuffed."
+  :plain     => "It has the sheet’s own finish."
+  :pale      => "More light comes through."
+  :dark      => "Less light comes through."
+  :even      => "The light comes through evenly."
+  :steady    => "It’s always as far from the edge."
+  :wanders   => "It shifts across the sheet."
+}
+
+table fragment(sign: Sign) -> Text {
+  :repeats   => "repeat"
+  :scattered => "be scattered"
+  :unbroken  => "run unbroken"
+  :hole      => "a hole"
+  :dent      => "a dent"
+  :streak    => "a streak"
+  :top       => "on top"
+  :underside => "underneath"
+  :both      => "on both faces"
+  :glazed    => "glazed"
+  :rough     => "rough"
+  :plain     => "unchanged"
+  :pale      => "paler"
+  :dark      => "darker"
+  :even      => "no different"
+  :steady    => "hold one line"
+  :wanders   => "wander sideways"
+}
+
+// Why these faults, which are all one part's, don't fit an answer. It says what they'd show
+// instead.
+pub fn reason(faults: [Fault], answer: Answer) -> Text {
+  if answer is :measured(reading) { return spacing_reason(faults, reading) }
+  signs = answer.question().signs().filter(sign => faults.any(fault => fault.signs.has(sign)))
+  instead = listed(signs.map(fragment), "or")
+  match answer.question() {
+    :shape => "Would leave {instead}"
+    :face => "Would show {instead}"
+    :surface => "Surface would be {instead}"
+    :light => "Backlit, would be {instead}"
+    :rhythm | :spacing | :track => "Would {instead}"
+  }
+}
+
+fn spacing_reason(faults: [Fault], reading: Reading) -> Text {
+  for fault in faults {
+    spacing_mm = fault.spacing_mm() else continue
+    return "Too {if reading.miss_mm(spacing_mm) > 0 { "big" } else { "small" }}: {size_of(fault.part)}"
+  }
+
+  "Wouldn’t repeat"
+}
+
+expect listed(["a"], "or") == "a"
+expect listed(["a", "b", "c"], "or") == "a, b or c"

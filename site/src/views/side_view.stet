@@ -1,6 +1,7 @@
 // The drawing of the machine.
 import ../drawing/belt { Wheel, full_turn }
 import ../drawing/layout
+import ../inquiry
 import ../rules/machine { Part }
 
 // How fast the sheet and every rim move, in the drawing's units.
@@ -21,7 +22,7 @@ pub view SideView() {
 view PartDrawing(part: Part) {
   (label, hub) = layout.leader(part)
 
-  <g class="part" data-part={part.name}>
+  <g class="part" class.out={not inquiry.suspect_parts.has(part)} data-part={part.name}>
     if part == :headbox { <Headbox/> }
     for i, wheel in layout.rolls(part) key i { <Roll wheel={wheel}/> }
     for i, wheel in layout.guides(part) key i { <Rim wheel={wheel}/> }
