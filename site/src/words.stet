@@ -18,6 +18,11 @@ pub fn size_of(part: Part) -> Text {
   "{millimeters(turn_mm)} {if part.is_loop() { "loop" } else { "round" }}"
 }
 
+pub fn reading(tape: Reading) -> Text {
+  span = if tape.gaps > 1 { " over {tape.gaps} gaps" } else { "" }
+  "{tape.distance_mm.with_commas()} ± {millimeters(tape.tolerance_mm)}{span}"
+}
+
 pub table prompt(question: Question) -> Str {
   :rhythm  => "Does the mark repeat?"
   :spacing => "How far apart are the marks?"
@@ -101,7 +106,7 @@ table fragment(sign: Sign) -> Text {
 // Why these faults, which are all one part's, don't fit an answer. It says what they'd show
 // instead.
 pub fn reason(faults: [Fault], answer: Answer) -> Text {
-  if answer is :measured(reading) { return spacing_reason(faults, reading) }
+  if answer is :measured(tape) { return spacing_reason(faults, tape) }
   signs = answer.question().signs().filter(sign => faults.any(fault => fault.signs.has(sign)))
   instead = listed(signs.map(fragment), "or")
   match answer.question() {
@@ -113,10 +118,10 @@ pub fn reason(faults: [Fault], answer: Answer) -> Text {
   }
 }
 
-fn spacing_reason(faults: [Fault], reading: Reading) -> Text {
+fn spacing_reason(faults: [Fault], tape: Reading) -> Text {
   for fault in faults {
     spacing_mm = fault.spacing_mm() else continue
-    return "Too {if reading.miss_mm(spacing_mm) > 0 { "big" } else { "small" }}: {size_of(fault.part)}"
+    return "Too {if tape.miss_mm(spacing_mm) > 0 { "big" } else { "small" }}: {size_of(fault.part)}"
   }
 
   "Wouldn’t repeat"

@@ -5,15 +5,20 @@ import ../rules/faults { known_faults }
 import ../rules/questions { Answer, Question, Sign }
 import ../rules/suspects { parts_of, remaining }
 import ../words
+import ./measuring { Measuring }
 import ./swatch { Swatch }
 
 pub view Asking(question: Question) {
   <p class="kicker">"Question {inquiry.notes.answers.size + 1}"</p>
   <h2>{words.prompt(question)}</h2>
   <p class="advice">{words.advice(question)}</p>
-  <div class="choices">
-    for sign in question.signs() { <Choice sign={sign}/> }
-  </div>
+  if question == :spacing {
+    <Measuring/>
+  } else {
+    <div class="choices">
+      for sign in question.signs() { <Choice sign={sign}/> }
+    </div>
+  }
   <footer>
     <button on.click={choose(:cant_tell(question), event)}>"Can’t tell"</button>
     <p class="aside">"That rules nothing out."</p>

@@ -1,0 +1,63 @@
+import test_tabs { css, open_tab }
+import ./helpers { heading, suspects_shown }
+
+with test_tabs
+
+test "the gauge shows what fits as the distance is typed, and the drawing then agrees" {
+  tab = open_tab("/")
+  tab.click("Evenly spaced")
+  tab.type("Distance, mm", "2830")
+  expect tab.texts(css(".gauge b")) == [
+    "Top size roll", "Bottom size roll", "Grooved roll", "Dandy roll", "Smooth roll", "Couch roll",
+  ]
+  expect tab.texts(css(".gauge span"))
+    == ["317 mm under", "317 mm under", "Fits", "Fits", "Fits", "312 mm over"]
+
+  // The grooved roll is 18 mm under, on a scale that ends at 60 mm.
+  expect tab.attribute(css(".gauge li:nth-child(3) circle"), "cx") == "-30.0"
+  expect suspects_shown(tab).size == 19
+  tab.click("Use this measurement")
+  expect suspects_shown(tab) == ["Dandy roll", "Grooved roll", "Smooth roll"]
+}
+
+test "spanning four gaps separates rolls that one gap leaves tied" {
+  tab = open_tab("/?answers=repeats")
+  tab.type("Gaps spanned", "4")
+  expect tab.is_visible("4 gaps between 5 marks") and tab.count(css(".measuring circle")) == 5
+  tab.type("Distance, mm", "11,310")
+  tab.press_in("Distance, mm", "enter")
+  expect suspects_shown(tab) == ["Dandy roll"]
+}
+
+test "a looser tolerance ties more parts" {
+  tab = open_tab("/?answers=repeats")
+  tab.type("Distance, mm", "9500")
+  tab.type("Give or take, mm", "30")
+  tab.click("Use this measurement")
+  expect suspects_shown(tab) == ["Bottom felt", "Top felt"]
+}
+
+test "a measurement that's missing or impossible isn't taken" {
+  (field, entry) = each(
+    ("Distance, mm", ""),
+    ("Distance, mm", "0"),
+    ("Distance, mm", "2.83"),
+    ("Distance, mm", "far"),
+    ("Give or take, mm", ""),
+    ("Give or take, mm", "-5"),
+    ("Gaps spanned", "0"),
+    ("Gaps spanned", "21"),
+  )
+  tab = open_tab("/?answers=repeats")
+  tab.type("Distance, mm", "2830")
+  tab.type(field, entry)
+  tab.click("Use this measurement")
+  expect heading(tab) == "How far apart are the marks?" and suspects_shown(tab).size == 19
+}
+
+test "can't tell ignores a distance that was typed" {
+  tab = open_tab("/?answers=repeats")
+  tab.type("Distance, mm", "2830")
+  tab.click("Can’t tell")
+  expect tab.is_visible("Question 3") and suspects_shown(tab).size == 19
+}
