@@ -2,7 +2,7 @@
 import ../inquiry
 import ../rules/choosing
 import ../rules/faults { known_faults }
-import ../rules/questions { Answer, Question, Sign }
+import ../rules/questions { Question, Sign }
 import ../rules/suspects { parts_of, remaining }
 import ../words
 import ./measuring { Measuring }
@@ -20,7 +20,7 @@ pub view Asking(question: Question) {
     </div>
   }
   <footer>
-    <button on.click={choose(:cant_tell(question), event)}>"Can’t tell"</button>
+    <button on.click={inquiry.give(:cant_tell(question))}>"Can’t tell"</button>
     <p class="aside">"That rules nothing out."</p>
     <WhyAsked question={question}/>
   </footer>
@@ -33,7 +33,7 @@ view Choice(sign: Sign) {
     class="plain choice"
     aria-label={words.choice(sign)}
     aria-describedby="about-{sign.name}"
-    on.click={choose(:saw(sign), event)}
+    on.click={inquiry.give(:saw(sign))}
   >
     <Swatch sign={sign}/>
     <span>
@@ -46,11 +46,6 @@ view Choice(sign: Sign) {
       </span>
     </span>
   </button>
-}
-
-// The second click of a double click would land on the next question, before it had been read.
-fn choose(answer: Answer, click: PointerEvent) {
-  if click.click_count <= 1 { inquiry.give(answer) }
 }
 
 view WhyAsked(question: Question) {
