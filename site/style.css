@@ -15,6 +15,7 @@
 
   --background: var(--page);
   --foreground: var(--ink);
+  --ring: var(--ink);
   --font-sans: "Helvetica Neue", Arial, "Liberation Sans", sans-serif;
   --font-heading: var(--serif);
   --radius: 2px;
@@ -39,9 +40,17 @@ h1, h2, h3 { margin: 0; font-family: var(--serif); font-weight: 700; line-height
 .masthead h1 { font-size: clamp(1.7rem, 3vw, 2.4rem); letter-spacing: -0.015em }
 .masthead p { flex: 1 1 20rem; color: var(--soft-ink); font: 1.08rem/1.3 var(--serif) }
 
-.desk { margin-top: 0.4rem; padding-top: 1rem; border-top: 1px solid var(--ink) }
+.desk {
+  display: flex;
+  flex-wrap: wrap;
+  gap: 1.75rem 2rem;
+  margin-top: 0.4rem;
+  padding-top: 1rem;
+  border-top: 1px solid var(--ink);
+}
+.desk > * { flex: 1 1 16.5rem; min-width: 0 }
 
-#stage { container-type: inline-size; outline: none }
+#stage { flex: 100 1 28rem; container-type: inline-size; outline: none }
 #stage h2 { margin: 0.2rem 0 0.35rem; font-size: clamp(1.4rem, 2.2vw, 1.85rem) }
 
 .advice { margin-bottom: 0.8rem; font: 1.02rem/1.35 var(--serif) }

@@ -1,4 +1,5 @@
 import ./inquiry
+import ./views/answers { Answers }
 import ./views/asking { Asking }
 import ./views/figure { Figure }
 
@@ -11,8 +12,9 @@ view Page() {
     <Figure/>
     <div class="desk">
       <section id="stage" tabindex="-1">
-        if inquiry.best_question is some(question) { <Asking question={question} key={question}/> }
+        if inquiry.open_question is some(question) { <Asking question={question} key={question}/> }
       </section>
+      <Answers/>
     </div>
   </main>
 }

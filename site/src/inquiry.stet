@@ -11,13 +11,17 @@ import ./rules/suspects { dismissal, parts_of, remaining }
 import ./words
 
 pub live notes = link.read(router.query("answers") else "")
+
+// This is a question that the person has picked, in place of the one that the key would ask.
+pub live picked_question = Question.from_name(router.query("ask") else "")
+
 pub live suspects = remaining(known_faults, @notes.answers)
 pub live suspect_parts = parts_of(@suspects)
-pub live best_question = choosing.next_question(@suspects, @notes)
+pub live open_question: Question? = @picked_question else choosing.next_question(@suspects, @notes)
 
-// The suspects that there would be if this question hadn't been answered.
-pub fn suspects_but_for(question: Question) -> List<Fault> {
-  remaining(known_faults, @notes.after(:cant_tell(question)).answers)
+// The suspects that there would be with this answer, in place of any other to its question.
+pub fn suspects_after(answer: Answer) -> List<Fault> {
+  remaining(known_faults, @notes.after(answer).answers)
 }
 
 // Why the part has been ruled out, or none while it's a suspect.
@@ -28,9 +32,25 @@ pub fn reason_against(part: Part) -> Text? {
 
 pub fn give(answer: Answer) { go_to(@notes.after(answer)) }
 
-fn go_to(next: Notes) {
-  router.step("?answers={link.write(next)}")
+pub fn pick(question: Question) { go_to(@notes, ask: question) }
 
-  // The control that was pressed is about to go, so the focus moves to what takes its place.
+pub fn leave_picked_question() { go_to(@notes) }
+
+pub fn withdraw(question: Question) {
+  var rest = copy @notes
+  rest.withdraw(question)
+  go_to(rest)
+}
+
+pub fn start_over() { go_to(Notes()) }
+
+fn go_to(next: Notes, ask: Question? = none) {
+  var fields = List<Text>()
+  if not next.answers.is_empty() { fields.push("answers={link.write(next)}") }
+  if ask is some(question) { fields.push("ask={question.name}") }
+  address = if fields.is_empty() { "/" } else { "/?{fields.join("&")}" }
+  router.step(Href.on_this_site(address) else panic("the address has only names and numbers"))
+
+  // The control that was pressed may be about to go, so the focus moves to what comes next.
   Window.focus("stage")
 }

@@ -23,6 +23,24 @@ pub fn reading(tape: Reading) -> Text {
   "{tape.distance_mm.with_commas()} ± {millimeters(tape.tolerance_mm)}{span}"
 }
 
+pub fn given(answer: Answer) -> Text {
+  match answer {
+    :saw(sign) => choice(sign)
+    :measured(tape) => reading(tape)
+    :cant_tell(_) => "Can’t tell"
+  }
+}
+
+pub table topic(question: Question) -> Str {
+  :rhythm  => "Rhythm"
+  :spacing => "Spacing"
+  :shape   => "Shape"
+  :face    => "Face"
+  :surface => "Surface"
+  :light   => "Backlight"
+  :track   => "Position"
+}
+
 pub table prompt(question: Question) -> Str {
   :rhythm  => "Does the mark repeat?"
   :spacing => "How far apart are the marks?"

@@ -1,6 +1,6 @@
 // The answers that have been given about one strip.
 import ./faults { Fault }
-import ./questions { Answer, Question }
+import ./questions { Answer, Question, Reading }
 import ./suspects
 
 // The answers are in the order that they were given, and no question has two.
@@ -13,6 +13,10 @@ pub fn Notes.new() -> Notes { Notes { answers: [] } }
 
 pub fn Notes.answer_to(self, question: Question) -> Answer? {
   @answers.first_where(answer => answer.question() == question)
+}
+
+pub fn Notes.reading(self) -> Reading? {
+  if @answer_to(:spacing) is some(:measured(reading)) { reading } else { none }
 }
 
 // Adds an answer, in place of any earlier one to its question.

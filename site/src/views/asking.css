@@ -15,6 +15,7 @@
 }
 .choice b { display: block; font: 700 1.15rem/1.35 var(--serif) }
 .choice small { display: block; margin-top: 0.25rem; color: var(--soft-ink); font-size: 0.78rem }
+.choice[aria-current] { border-color: var(--ink); box-shadow: inset 0 0 0 1px var(--ink) }
 
 @media (hover: hover) {
   .choice:hover { border-color: var(--ink) }

@@ -1,19 +1,22 @@
 // One question, with its choices of answer.
 import ../inquiry
 import ../rules/choosing
-import ../rules/faults { known_faults }
 import ../rules/questions { Question, Sign }
-import ../rules/suspects { parts_of, remaining }
+import ../rules/suspects { parts_of }
 import ../words
 import ./measuring { Measuring }
 import ./swatch { Swatch }
 
 pub view Asking(question: Question) {
-  <p class="kicker">"Question {inquiry.notes.answers.size + 1}"</p>
+  live is_picked = inquiry.picked_question is not none
+
+  <p class="kicker">
+    if @is_picked { "A closer look" } else { "Question {inquiry.notes.answers.size + 1}" }
+  </p>
   <h2>{words.prompt(question)}</h2>
   <p class="advice">{words.advice(question)}</p>
   if question == :spacing {
-    <Measuring/>
+    <Measuring earlier={inquiry.notes.reading()} key={inquiry.notes.reading()}/>
   } else {
     <div class="choices">
       for sign in question.signs() { <Choice sign={sign}/> }
@@ -22,16 +25,21 @@ pub view Asking(question: Question) {
   <footer>
     <button on.click={inquiry.give(:cant_tell(question))}>"Can’t tell"</button>
     <p class="aside">"That rules nothing out."</p>
-    <WhyAsked question={question}/>
+    if @is_picked {
+      <button class="ghost" on.click={inquiry.leave_picked_question()}>"Leave it as it is"</button>
+    } else {
+      <WhyAsked question={question}/>
+    }
   </footer>
 }
 
 view Choice(sign: Sign) {
-  live left = parts_of(remaining(known_faults, inquiry.notes.after(:saw(sign)).answers)).size
+  live left = parts_of(inquiry.suspects_after(:saw(sign))).size
 
   <button
     class="plain choice"
     aria-label={words.choice(sign)}
+    aria-current={if inquiry.notes.answers.has(:saw(sign)) { "true" }}
     aria-describedby="about-{sign.name}"
     on.click={inquiry.give(:saw(sign))}
   >

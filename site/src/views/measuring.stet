@@ -3,10 +3,10 @@ import ../inquiry
 import ../rules/questions { Distance, Gaps, Reading, Tolerance, usual_tolerance_mm }
 import ./gauge { Gauge }
 
-pub view Measuring() {
-  var distance_mm: Distance? = none
-  var tolerance_mm: Tolerance? = usual_tolerance_mm
-  var gaps: Gaps? = 1
+pub view Measuring(earlier: Reading?) {
+  var distance_mm: Distance? = earlier?.distance_mm
+  var tolerance_mm: Tolerance? = earlier?.tolerance_mm else usual_tolerance_mm
+  var gaps: Gaps? = earlier?.gaps else 1
   live draft = complete(@distance_mm, @tolerance_mm, @gaps)
 
   <div class="measuring">
@@ -26,7 +26,7 @@ pub view Measuring() {
       <button class="primary">"Use this measurement"</button>
     </form>
     if @draft is some(reading) {
-      <Gauge reading={reading} faults={inquiry.suspects_but_for(:spacing)}/>
+      <Gauge reading={reading} faults={inquiry.suspects_after(:cant_tell(:spacing))}/>
     } else {
       <HowToMeasure gaps={@gaps else 1}/>
     }

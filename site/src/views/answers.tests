@@ -1,0 +1,55 @@
+import test_tabs { css, open_tab }
+import ./helpers { heading, suspects_shown }
+
+with test_tabs
+
+test "each answer is listed beside its question" {
+  tab = open_tab("/?answers=unsure-face.repeats.5660-40-2")
+  expect tab.texts(css(".answers b")) == [
+    "Evenly spaced", "5,660 ± 40 mm over 2 gaps", "Not asked", "Can’t tell",
+    "Not asked", "Not asked", "Not asked",
+  ]
+  expect tab.texts(css("#tally")) == ["3 parts left"]
+}
+
+test "changing an answer brings back the parts that it had ruled out" {
+  tab = open_tab("/?answers=top.2513-20-1")
+  expect suspects_shown(tab) == ["Top size roll"]
+  tab.click("Face: The top")
+  expect tab.texts(css(".choice small")) == ["Leaves 1 part", "Leaves 1 part", "Nothing would fit"]
+  expect tab.texts(css(".choice[aria-current] b")) == ["The top"] and tab.count(css(".why")) == 0
+  tab.click("The underside")
+  expect suspects_shown(tab) == ["Bottom size roll"]
+  tab.click("Face: The underside")
+  tab.click("Can’t tell")
+  expect suspects_shown(tab) == ["Bottom size roll", "Top size roll"]
+}
+
+test "a measurement opens as it was given, and a change that's abandoned leaves it alone" {
+  tab = open_tab("/?answers=5660-40-2")
+  for _ in 0..2 {
+    tab.click("Spacing: 5,660 ± 40 mm over 2 gaps")
+    expect tab.value("Distance, mm") == "5660" and tab.value("Give or take, mm") == "40"
+    expect tab.value("Gaps spanned") == "2"
+    tab.type("Distance, mm", "3770")
+    expect tab.texts(css(".gauge .fits b")) == ["Calender roll"]
+    tab.click("Leave it as it is")
+    expect tab.address() == "/?answers=5660-40-2"
+  }
+}
+
+test "a question whose answer is withdrawn is asked afresh" {
+  tab = open_tab("/?answers=repeats.2830-20-1&ask=spacing")
+  tab.click("Withdraw Spacing")
+  expect heading(tab) == "How far apart are the marks?" and suspects_shown(tab).size == 19
+  expect tab.value("Distance, mm") == ""
+}
+
+test "starting over clears everything, and Back restores it" {
+  tab = open_tab("/?answers=repeats.2830-20-1&ask=face")
+  tab.click("Start over")
+  expect heading(tab) == "Does the mark repeat?" and suspects_shown(tab).size == 20
+  expect tab.is_disabled("Start over")
+  tab.back()
+  expect suspects_shown(tab).size == 3
+}
