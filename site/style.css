@@ -55,3 +55,23 @@ h1, h2, h3 { margin: 0; font-family: var(--serif); font-weight: 700; line-height
 
 .advice { margin-bottom: 0.8rem; font: 1.02rem/1.35 var(--serif) }
 .aside { color: var(--soft-ink); font-size: 0.8rem; line-height: 1.35 }
+
+.checks {
+  display: grid;
+  grid-template-columns: repeat(auto-fit, minmax(min(15rem, 100%), 1fr));
+  gap: 0.75rem;
+  margin: 0;
+  padding: 0;
+}
+.checks > li {
+  display: grid;
+  align-content: start;
+  gap: 0.35rem;
+  margin: 0;
+  padding: 0.85rem 1rem;
+  border: 1px solid var(--rule);
+  background: var(--sheet);
+  font-size: 0.92rem;
+  line-height: 1.35;
+}
+.checks h3 { font-size: 1.2rem }

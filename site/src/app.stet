@@ -2,6 +2,7 @@ import ./inquiry
 import ./views/answers { Answers }
 import ./views/asking { Asking }
 import ./views/figure { Figure }
+import ./views/verdict { Verdict }
 
 view Page() {
   <main>
@@ -12,7 +13,11 @@ view Page() {
     <Figure/>
     <div class="desk">
       <section id="stage" tabindex="-1">
-        if inquiry.open_question is some(question) { <Asking question={question} key={question}/> }
+        if inquiry.open_question is some(question) {
+          <Asking question={question} key={question}/>
+        } else if not inquiry.suspects.is_empty() {
+          <Verdict/>
+        }
       </section>
       <Answers/>
     </div>

@@ -13,6 +13,9 @@ pub fn listed(items: [Text], conjunction: Str) -> Text {
   "{items[..items.size - 1].join(", ")} {conjunction} {items[items.size - 1]}"
 }
 
+// The part's name, for the middle of a sentence.
+pub fn name(part: Part) -> Text { part.label.lower_ascii() }
+
 pub fn size_of(part: Part) -> Text {
   turn_mm = part.turn_mm else return "Doesn’t turn"
   "{millimeters(turn_mm)} {if part.is_loop() { "loop" } else { "round" }}"

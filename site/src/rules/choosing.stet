@@ -53,3 +53,13 @@ pub fn next_question(suspects: [Fault], notes: Notes) -> Question? {
   best = try open.max_by(question => split(question, suspects))
   if split(best, suspects) > 0 { best } else { none }
 }
+
+// When the key has stopped at a tie, these are the questions that could still break it: those that
+// got "can't tell", and the spacing if a closer measurement could tell the sizes apart.
+pub fn tiebreakers(suspects: [Fault], notes: Notes) -> List<Question> {
+  sizes = Set.of(suspects.filter_map(fault => fault.spacing_mm()))
+  Question.all.filter(question => {
+    is_in_doubt = notes.answers.has(:cant_tell(question))
+    (is_in_doubt and split(question, suspects) > 0) or (question == :spacing and sizes.size > 1)
+  })
+}

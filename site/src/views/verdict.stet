@@ -1,0 +1,71 @@
+// Where to look, once there's nothing left to ask.
+import ../inquiry
+import ../rules/choosing
+import ../rules/machine { Part }
+import ../rules/questions { Question }
+import ../words
+
+// A longer list than this is no help to someone who's walking the machine.
+const most_parts_listed = 4
+
+pub view Verdict() {
+  if inquiry.suspect_parts is [part] { <Found part={part}/> } else { <Tied/> }
+}
+
+view Found(part: Part) {
+  live unasked = Question.all.filter(question => {
+    can_measure = inquiry.suspects.any(fault => fault.spacing_mm() is not none)
+    inquiry.notes.answer_to(question) is none and (question != :spacing or can_measure)
+  })
+
+  <p class="kicker">"Where to look"</p>
+  <h2>"It’s probably the " <em>{words.name(part)}</em></h2>
+  <p class="advice">
+    "No other part fits your answers. Look for this before you stop the machine."
+  </p>
+  <Checks/>
+  if not @unasked.is_empty() {
+    <MoreQuestions lead="To be surer, also check" questions={@unasked}/>
+  }
+}
+
+view Tied() {
+  live tiebreakers = choosing.tiebreakers(inquiry.suspects, inquiry.notes)
+
+  <p class="kicker">"Where to look"</p>
+  <h2><em>{words.parts(inquiry.suspect_parts.size)}</em> " are tied"</h2>
+  if inquiry.suspect_parts.size <= most_parts_listed {
+    <p class="advice">"Each fits all of your answers. They’re in order from the wet end."</p>
+    <Checks/>
+  } else {
+    <p class="advice">
+      "They’re the ones still in color above. Another answer would shorten the walk."
+    </p>
+  }
+  if @tiebreakers.is_empty() {
+    <p class="more">"No other question separates them, so look at each."</p>
+  } else {
+    <MoreQuestions lead="To break the tie, look closer at" questions={@tiebreakers}/>
+  }
+}
+
+view Checks() {
+  <ul class="checks">
+    for fault in inquiry.suspects key (fault.part, fault.title) {
+      <li>
+        <p class="aside"><b>{fault.part.label}</b> " · {words.size_of(fault.part)}"</p>
+        <h3>{fault.title}</h3>
+        <p>{fault.check}</p>
+      </li>
+    }
+  </ul>
+}
+
+view MoreQuestions(lead: Str, questions: [Question]) {
+  <p class="more">
+    <span>{lead}</span>
+    for question in questions {
+      <button class="small" on.click={inquiry.pick(question)}>{words.topic(question)}</button>
+    }
+  </p>
+}

@@ -1,0 +1,59 @@
+import test_tabs { css, open_tab }
+import ./helpers { heading, suspects_shown }
+
+with test_tabs
+
+test "a dark mark every 2,830 mm is traced to the dandy roll" {
+  tab = open_tab("/")
+  tab.click("Evenly spaced")
+  tab.type("Distance, mm", "2830")
+  tab.click("Use this measurement")
+  expect heading(tab) == "How does it look against the light?"
+  tab.click("Darker")
+  expect heading(tab) == "It’s probably the dandy roll" and suspects_shown(tab) == ["Dandy roll"]
+  expect tab.texts(css(".checks h3")) == ["A dented cover"]
+  expect tab.is_visible("Strobe the cover for a flat or a crease in the mesh.")
+  expect tab.texts(css(".more button")) == ["Shape", "Face", "Surface", "Position"]
+
+  tab.click("Shape")
+  tab.click("A dent")
+  expect heading(tab) == "It’s probably the dandy roll"
+  expect tab.texts(css(".more button")) == ["Face", "Surface", "Position"]
+}
+
+test "a mark that doesn't repeat isn't offered a measurement to confirm it" {
+  tab = open_tab("/?answers=unbroken.rough.top")
+  expect heading(tab) == "It’s probably the granite roll"
+  expect tab.texts(css(".more button")) == ["Shape", "Backlight", "Position"]
+}
+
+test "a tie names the doubtful answer that would break it, and no other" {
+  tab = open_tab("/?answers=repeats.4712-20-1.unsure-light.unsure-face")
+  expect heading(tab) == "2 parts are tied"
+  expect tab.texts(css(".checks b")) == ["Top dryers", "Bottom dryers"]
+  expect tab.texts(css(".more button")) == ["Face"]
+  tab.click("Face")
+  tab.click("The top")
+  expect heading(tab) == "It’s probably the top dryers"
+}
+
+test "the closer size doesn't win a tie, but a closer measurement does" {
+  tab = open_tab("/?answers=repeats.2843-20-1.pale.both")
+  expect tab.texts(css(".checks b")) == ["Dandy roll", "Smooth roll"]
+  tab.click(css(".more button", text: "Spacing"))
+  tab.type("Give or take, mm", "5")
+  tab.click("Use this measurement")
+  expect heading(tab) == "It’s probably the smooth roll"
+}
+
+test "a tie that nothing can break says so" {
+  tab = open_tab("/?answers=scattered.rough.both")
+  expect tab.texts(css(".checks b")) == ["Granite roll", "Smooth roll"]
+  expect tab.is_visible("No other question separates them, so look at each.")
+}
+
+test "someone who can't tell anything ends with every part tied" {
+  tab = open_tab("/")
+  for _ in 0..7 { tab.click("Can’t tell") }
+  expect heading(tab) == "20 parts are tied" and tab.count(css(".more button")) == 7
+}
