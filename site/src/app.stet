@@ -2,6 +2,7 @@ import ./inquiry
 import ./views/answers { Answers }
 import ./views/asking { Asking }
 import ./views/figure { Figure }
+import ./views/no_fit { NoFit }
 import ./views/verdict { Verdict }
 
 view Page() {
@@ -15,7 +16,9 @@ view Page() {
       <section id="stage" tabindex="-1">
         if inquiry.open_question is some(question) {
           <Asking question={question} key={question}/>
-        } else if not inquiry.suspects.is_empty() {
+        } else if inquiry.suspects.is_empty() {
+          <NoFit/>
+        } else {
           <Verdict/>
         }
       </section>

@@ -7,6 +7,7 @@ import ./rules/link
 import ./rules/machine { Part }
 import ./rules/notes { Notes }
 import ./rules/questions { Answer, Question }
+import ./rules/recheck
 import ./rules/suspects { dismissal, parts_of, remaining }
 import ./words
 
@@ -18,6 +19,13 @@ pub live picked_question = Question.from_name(router.query("ask") else "")
 pub live suspects = remaining(known_faults, @notes.answers)
 pub live suspect_parts = parts_of(@suspects)
 pub live open_question: Question? = @picked_question else choosing.next_question(@suspects, @notes)
+
+// These are the answers to recheck, and there are none while anything fits.
+pub live doubts: List<List<Answer>> = if @suspects.is_empty() {
+  recheck.doubts(known_faults, @notes.answers)
+} else {
+  []
+}
 
 // The suspects that there would be with this answer, in place of any other to its question.
 pub fn suspects_after(answer: Answer) -> List<Fault> {

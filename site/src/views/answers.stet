@@ -29,8 +29,13 @@ pub view Answers() {
 view Row(question: Question) {
   live given = inquiry.notes.answer_to(question)
   live shown = @given.map(answer => words.given(answer)) else "Not asked"
+  live is_doubted = @given is some(answer) and inquiry.doubts.any(doubted => doubted.has(answer))
 
-  <li class.open={inquiry.open_question == question} class.blank={@given is none}>
+  <li
+    class.open={inquiry.open_question == question}
+    class.blank={@given is none}
+    class.doubted={@is_doubted}
+  >
     <button
       class="plain entry"
       aria-label="{words.topic(question)}: {@shown}"

@@ -1,0 +1,70 @@
+// What to recheck when no fault fits the answers.
+import ../inquiry
+import ../rules/faults { Fault, known_faults }
+import ../rules/machine { Part }
+import ../rules/questions { Answer, Reading }
+import ../rules/recheck
+import ../rules/suspects { parts_of }
+import ../words
+import ./gauge { Gauge }
+
+pub view NoFit() {
+  <p class="kicker">"No match"</p>
+  <h2>"Nothing on this machine fits"</h2>
+  <p class="advice">
+    "No known fault leaves all of that, so an answer is probably off. "
+    "If they all hold up, the cause is one that this key doesn’t know."
+  </p>
+  <ul class="checks">
+    for rank, doubted in inquiry.doubts key rank { <Doubt doubted={doubted} is_first={rank == 0}/> }
+  </ul>
+}
+
+view Doubt(doubted: [Answer], is_first: Bool) {
+  revived = recheck.fit_without(doubted, known_faults, inquiry.notes.answers)
+
+  <li>
+    <p class="aside">
+      if is_first { "Recheck first" } else { "Or else" }
+    </p>
+    for answer in doubted key answer.question() {
+      <h3>"{words.topic(answer.question())}: {words.given(answer)}"</h3>
+    }
+    <p class="revived">
+      "Without {if doubted.size == 1 { "this answer" } else { "these answers" }}, "
+      "{named(parts_of(revived))} would fit."
+    </p>
+    if inquiry.notes.reading() is some(reading) and doubted.has(:measured(reading)) {
+      <TapeHints reading={reading} faults={revived}/>
+    }
+    <div class="row">
+      for answer in doubted key answer.question() {
+        <button class="small" class.primary={is_first} on.click={inquiry.pick(answer.question())}>
+          "Recheck the {words.topic(answer.question()).lower_ascii()}"
+        </button>
+      }
+    </div>
+  </li>
+}
+
+view TapeHints(reading: Reading, faults: [Fault]) {
+  for miscount in recheck.miscounts(reading, faults) key miscount.gaps {
+    <p class="miscount">
+      if miscount.gaps > reading.gaps {
+        "Did you miss a faint mark? "
+      } else {
+        "Did you count marks, not gaps? "
+      }
+      "As {miscount.gaps.with_noun("gap", "gaps")}, that distance fits {named(miscount.parts)}."
+    </p>
+  }
+  if faults.any(fault => fault.spacing_mm() is not none) {
+    <Gauge reading={reading} faults={faults}/>
+  }
+}
+
+// A few parts are named, and more are only counted.
+fn named(parts: [Part]) -> Text {
+  if parts.size > 3 { return words.parts(parts.size) }
+  words.listed(parts.map(part => "the {words.name(part)}"), "and")
+}

@@ -1,0 +1,43 @@
+import test_tabs { css, open_tab }
+import ./helpers { heading, suspects_shown }
+
+with test_tabs
+
+test "a doubled spacing fits nothing, and is mended by counting the missed mark" {
+  tab = open_tab("/?answers=repeats")
+  tab.type("Distance, mm", "3770")
+  tab.click("Use this measurement")
+  expect heading(tab) == "Nothing on this machine fits" and suspects_shown(tab).is_empty()
+  expect tab.texts(css(".checks h3")) == ["Spacing: 3,770 ± 20 mm"]
+  expect tab.texts(css(".answers .doubted b")) == ["3,770 ± 20 mm"]
+  expect tab.texts(css(".miscount"))
+    == ["Did you miss a faint mark? As 2 gaps, that distance fits the calender roll."]
+  expect tab.texts(css(".gauge span")) == ["314 mm under", "942 mm over", "942 mm over"]
+
+  tab.click("Recheck the spacing")
+  tab.type("Gaps spanned", "2")
+  tab.click("Use this measurement")
+  expect heading(tab) == "It’s probably the calender roll"
+  expect tab.count(css(".answers .doubted")) == 0
+}
+
+test "two answers that disagree are both offered, with what each one shuts out" {
+  tab = open_tab("/?answers=repeats.hole.unsure-face.2513-20-1")
+  expect tab.texts(css(".checks h3")) == ["Shape: A hole", "Spacing: 2,513 ± 20 mm"]
+  expect tab.texts(css(".revived")) == [
+    "Without this answer, the top size roll and the bottom size roll would fit.",
+    "Without this answer, 8 parts would fit.",
+  ]
+  tab.click("Recheck the shape")
+  tab.click("Can’t tell")
+  expect heading(tab) == "2 parts are tied"
+}
+
+test "when two answers are wrong, mending one leads on to the other" {
+  tab = open_tab("/?answers=unbroken.hole.9000-20-1")
+  expect tab.texts(css(".checks > li:first-child h3"))
+    == ["Rhythm: Unbroken", "Spacing: 9,000 ± 20 mm"]
+  tab.click("Recheck the rhythm")
+  tab.click("Evenly spaced")
+  expect tab.texts(css(".checks h3")) == ["Spacing: 9,000 ± 20 mm"]
+}
