@@ -35,3 +35,5 @@ figure { margin: 0.7rem 0 0; border-top: 2px solid var(--ink) }
 .labels .label.out { border-color: var(--rule); color: var(--soft-ink) }
 .out b { color: inherit; font-weight: 400; text-decoration: line-through; text-decoration-thickness: 0.5px }
 .out span { font: italic 0.82rem/1.12 var(--serif) }
+
+figcaption { margin: 0; color: var(--soft-ink); font-size: 0.8rem; line-height: 1.35 }

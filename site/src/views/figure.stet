@@ -2,6 +2,7 @@
 import ../drawing/layout
 import ../inquiry
 import ../rules/machine { Part, Section }
+import ../spotlight { Spotlight }
 import ../words
 import ./side_view { SideView }
 
@@ -21,7 +22,27 @@ pub view Figure() {
         </div>
       </div>
     </div>
+    <figcaption>
+      if spotlight.current is some(shown) {
+        {explanation(shown)}
+      } else {
+        "Parts in color are still suspects. Point at any part to watch it mark the sheet."
+      }
+    </figcaption>
   </figure>
+}
+
+fn explanation(shown: Spotlight) -> Text {
+  name = words.name(shown.part)
+  match (shown.rhythm, shown.part.turn_mm) {
+    (:repeats, some(turn_mm)) => {
+      opening = if shown.is_example { "For example, a" } else { "A" }
+      "{opening} flaw on the {name} prints once a turn, so its marks are {words.millimeters(turn_mm)} apart."
+    }
+    (:unbroken, _) =>
+      "A fault at the {name} that never lets up draws one line, all the way to the reel."
+    else => "Trouble that comes and goes at the {name} leaves marks with no rhythm."
+  }
 }
 
 view SectionTally(section: Section) {
@@ -38,7 +59,13 @@ view SectionTally(section: Section) {
 view Label(part: Part) {
   live reason = inquiry.reason_against(part)
 
-  <div class="label" class.out={@reason is not none} id="label-{part.name}">
+  <div
+    class="label"
+    class.out={@reason is not none}
+    id="label-{part.name}"
+    on.pointerenter={spotlight.point_at(part)}
+    on.pointerleave={spotlight.point_at(none)}
+  >
     <b>{part.label}</b>
     <span>{@reason else words.size_of(part)}</span>
   </div>

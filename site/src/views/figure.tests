@@ -33,3 +33,27 @@ test "each kind of answer has its reason" {
   )
   expect open_tab("/?answers={answers}").texts(css("#label-dandy_roll span")) == [reason]
 }
+
+test "the last suspect prints marks at its own spacing, from where it touches the sheet" {
+  tab = open_tab("/?answers=1885-20-1")
+  expect tab.texts(css("figcaption"))
+    == ["A flaw on the calender roll prints once a turn, so its marks are 1,885 mm apart."]
+
+  // The drawing has 20 mm to a unit.
+  expect (tab.attribute(css(".trail.repeats"), "style") else "").contains("94.25px")
+  expect (tab.attribute(css(".trail path:not(.flaw)"), "d") else "").starts_with("M1238.00 150.00")
+}
+
+test "a suspect's trail has the rhythm that it's suspected of" {
+  tab = open_tab("/?answers=unbroken.rough.top")
+  expect tab.count(css(".trail.unbroken")) == 1 and tab.count(css(".flaw")) == 0
+}
+
+test "no tied part is singled out until it's pointed at" {
+  tab = open_tab("/?answers=4712-20-1")
+  expect tab.count(css(".trail")) == 0
+  tab.hover(css("#label-wire"))
+  expect tab.has_text(css("figcaption"), "14,360 mm apart") and tab.count(css(".trail")) == 1
+  tab.hover(css("h1"))
+  expect tab.count(css(".trail")) == 0
+}

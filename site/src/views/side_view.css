@@ -16,10 +16,23 @@ svg { display: block; width: 100%; fill: none; stroke-linejoin: round; overflow:
 
 .part.out { stroke: var(--soft-ink); opacity: 0.36 }
 .out .body { fill: var(--page) }
+.part.lit { opacity: 1 }
+.lit .body, .lit .loop { stroke-width: 2.2 }
+
+/* A loop is too thin to point at, so it has a wider stroke that can't be seen. */
+.reach { stroke: transparent; stroke-width: 12 }
+
+.trail { stroke: var(--accent); stroke-width: 8; stroke-linecap: round; pointer-events: none }
+.trail.repeats { stroke-dasharray: 0 var(--period) }
+.trail.scattered { stroke-dasharray: 0 60 0 210 0 25 0 140 0 330 0 45 0 90 }
+.trail.unbroken { stroke-width: 3.5 }
+.flaw { stroke: var(--ink); stroke-width: 7 }
 
 @media (prefers-reduced-motion: no-preference) {
   .spokes { animation: turn linear infinite }
   .spokes.backward { animation-direction: reverse }
+  .trail { animation: travel linear infinite }
 }
 
+@keyframes travel { from { stroke-dashoffset: var(--period) } }
 @keyframes turn { to { transform: rotate(1turn) } }

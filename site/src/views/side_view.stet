@@ -3,9 +3,13 @@ import ../drawing/belt { Wheel, full_turn }
 import ../drawing/layout
 import ../inquiry
 import ../rules/machine { Part }
+import ../spotlight { Spotlight }
 
 // How fast the sheet and every rim move, in the drawing's units.
 const units_a_second = 46.0
+
+// The uneven dashes of a scattered trail add up to this.
+const scatter_period = 900.0
 
 pub view SideView() {
   <svg
@@ -16,17 +20,43 @@ pub view SideView() {
     <Fittings/>
     for part in Part.all { <PartDrawing part={part}/> }
     <path class="sheet" d={layout.sheet_after(:headbox).path}/>
+    if spotlight.current is some(shown) { <Trail shown={shown} key={shown}/> }
   </svg>
+}
+
+// The flaw on the part and the marks on the sheet are dashes with the same period, on paths that
+// both start where the two touch. So a mark appears just as the flaw comes round.
+view Trail(shown: Spotlight) {
+  period = if shown.rhythm == :repeats { layout.turn_length(shown.part) } else { scatter_period }
+
+  <g
+    class="trail {shown.rhythm.name}"
+    style.--period="{period.round_to(2)}px"
+    style.animation-duration="{period / units_a_second}s"
+  >
+    <path d={layout.sheet_after(shown.part).path}/>
+    if shown.rhythm == :repeats { <path class="flaw" d={layout.circuit(shown.part)?.path}/> }
+  </g>
 }
 
 view PartDrawing(part: Part) {
   (label, hub) = layout.leader(part)
 
-  <g class="part" class.out={not inquiry.suspect_parts.has(part)} data-part={part.name}>
+  <g
+    class="part"
+    class.out={not inquiry.suspect_parts.has(part)}
+    class.lit={spotlight.pointed_at == part}
+    data-part={part.name}
+    on.pointerenter={spotlight.point_at(part)}
+    on.pointerleave={spotlight.point_at(none)}
+  >
     if part == :headbox { <Headbox/> }
     for i, wheel in layout.rolls(part) key i { <Roll wheel={wheel}/> }
     for i, wheel in layout.guides(part) key i { <Rim wheel={wheel}/> }
-    if part.is_loop() { <path class="loop" d={layout.circuit(part)?.path}/> }
+    if part.is_loop() {
+      <path class="loop" d={layout.circuit(part)?.path}/>
+      <path class="reach" d={layout.circuit(part)?.path}/>
+    }
     <path class="leader" d="M{label.in_path()} L{hub.in_path()}"/>
     <circle class="pin" cx={hub.x} cy={hub.y} r="1.8"/>
   </g>
