@@ -22,7 +22,13 @@ figure { margin: 0.7rem 0 0; border-top: 2px solid var(--ink) }
 
 .label {
   display: flex;
+  position: relative;
   flex-direction: column;
+  align-items: stretch;
+  gap: 0;
+  border-radius: 0;
+  text-align: start;
+  white-space: normal;
   margin-right: 0.6rem;
   padding: 0.2rem 0;
   font-size: 0.78rem;

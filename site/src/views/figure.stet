@@ -4,9 +4,12 @@ import ../inquiry
 import ../rules/machine { Part, Section }
 import ../spotlight { Spotlight }
 import ../words
+import ./part_card { PartCard }
 import ./side_view { SideView }
 
 pub view Figure() {
+  var opened: Part? = none
+
   <figure>
     <div class="scroller">
       <div class="plate">
@@ -14,11 +17,11 @@ pub view Figure() {
           for section in Section.all { <SectionTally section={section}/> }
         </ul>
         <div class="labels above">
-          for part in layout.labels_above { <Label part={part}/> }
+          for part in layout.labels_above { <Label part={part} on.open={@opened = part}/> }
         </div>
-        <SideView/>
+        <SideView on.open={@opened = value}/>
         <div class="labels below">
-          for part in layout.labels_below { <Label part={part}/> }
+          for part in layout.labels_below { <Label part={part} on.open={@opened = part}/> }
         </div>
       </div>
     </div>
@@ -26,10 +29,11 @@ pub view Figure() {
       if spotlight.current is some(shown) {
         {explanation(shown)}
       } else {
-        "Parts in color are still suspects. Point at any part to watch it mark the sheet."
+        "Parts in color are still suspects. Press any part to see how it can mark the sheet."
       }
     </figcaption>
   </figure>
+  if @opened is some(part) { <PartCard part={part} on.close={@opened = none}/> }
 }
 
 fn explanation(shown: Spotlight) -> Text {
@@ -56,17 +60,20 @@ view SectionTally(section: Section) {
   </li>
 }
 
-view Label(part: Part) {
+view Label(part: Part, on.open) {
   live reason = inquiry.reason_against(part)
 
-  <div
-    class="label"
+  <button
+    class="plain label"
     class.out={@reason is not none}
     id="label-{part.name}"
+    aria-haspopup="dialog"
+    on.click={on.open()}
     on.pointerenter={spotlight.point_at(part)}
     on.pointerleave={spotlight.point_at(none)}
   >
     <b>{part.label}</b>
+    if @reason is not none { <i class="sr-only">"Ruled out."</i> }
     <span>{@reason else words.size_of(part)}</span>
-  </div>
+  </button>
 }

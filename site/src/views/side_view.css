@@ -7,7 +7,7 @@ svg { display: block; width: 100%; fill: none; stroke-linejoin: round; overflow:
 .drips { stroke-dasharray: 2 6; opacity: 0.7 }
 .scale { stroke: var(--ink); stroke-width: 0.8 }
 
-.part { stroke: var(--accent); stroke-width: 0.8; transition: opacity 0.6s, stroke 0.6s }
+.part { stroke: var(--accent); stroke-width: 0.8; cursor: pointer; transition: opacity 0.6s, stroke 0.6s }
 .body { fill: var(--tint); stroke-width: 1.3; transition: fill 0.6s }
 .loop { stroke-width: 1.3 }
 .detail { stroke-width: 0.5 }

@@ -11,14 +11,14 @@ const units_a_second = 46.0
 // The uneven dashes of a scattered trail add up to this.
 const scatter_period = 900.0
 
-pub view SideView() {
+pub view SideView(on.open: Part) {
   <svg
     viewBox="0 0 {layout.width} {layout.height}"
     role="img"
     aria-label="Side view of the paper machine, from the headbox on the left to the reel on the right"
   >
     <Fittings/>
-    for part in Part.all { <PartDrawing part={part}/> }
+    for part in Part.all { <PartDrawing part={part} on.open={on.open(part)}/> }
     <path class="sheet" d={layout.sheet_after(:headbox).path}/>
     if spotlight.current is some(shown) { <Trail shown={shown} key={shown}/> }
   </svg>
@@ -39,7 +39,7 @@ view Trail(shown: Spotlight) {
   </g>
 }
 
-view PartDrawing(part: Part) {
+view PartDrawing(part: Part, on.open) {
   (label, hub) = layout.leader(part)
 
   <g
@@ -47,6 +47,7 @@ view PartDrawing(part: Part) {
     class.out={not inquiry.suspect_parts.has(part)}
     class.lit={spotlight.pointed_at == part}
     data-part={part.name}
+    on.click={on.open()}
     on.pointerenter={spotlight.point_at(part)}
     on.pointerleave={spotlight.point_at(none)}
   >
