@@ -61,3 +61,14 @@ fn trace_to_the_end(culprit: Fault, notes: Notes) {
 test "any mix of true answers and doubts ends with the culprit, and with nothing left to ask" {
   trace_to_the_end(each(known_faults), Notes())
 }
+
+// Whether some run of true answers to the key's questions ends with this fault alone.
+fn can_single_out(culprit: Fault, notes: Notes) -> Bool {
+  suspects = remaining(known_faults, notes.answers)
+  question = next_question(suspects, notes) else return suspects == [culprit]
+  likely_answers(culprit, question).any(answer => can_single_out(culprit, notes.after(answer)))
+}
+
+test "every fault can be singled out" {
+  expect known_faults.filter(fault => not can_single_out(fault, Notes())) == []
+}

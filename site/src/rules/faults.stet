@@ -93,7 +93,7 @@ pub const known_faults: List<Fault> = [
   Fault {
     part: :bottom_felt,
     title: "A filled band",
-    signs: [:unbroken, :streak, :underside, :plain, :dark, :even, :wanders],
+    signs: [:unbroken, :streak, :underside, :plain, :dark, :wanders],
     check: "Look for a wet lane in the felt, and for a blocked shower nozzle in line with it.",
   },
   Fault {
@@ -249,7 +249,7 @@ pub const known_faults: List<Fault> = [
   Fault {
     part: :calender_roll,
     title: "Scraps going through the nip",
-    signs: [:scattered, :hole, :dent, :both, :glazed, :pale, :wanders],
+    signs: [:scattered, :hole, :dent, :both, :glazed, :dark, :wanders],
     check: "Look for loose scraps riding in on the sheet.",
   },
   Fault {
