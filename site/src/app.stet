@@ -3,6 +3,7 @@ import ./views/answers { Answers }
 import ./views/asking { Asking }
 import ./views/figure { Figure }
 import ./views/no_fit { NoFit }
+import ./views/practice { Practice }
 import ./views/verdict { Verdict }
 
 view Page() {
@@ -10,9 +11,15 @@ view Page() {
     <header class="masthead">
       <h1>"Trace a Paper Defect"</h1>
       <p>"Follow a mark in the sheet back to the roll, felt or wire that probably made it."</p>
+      if inquiry.sample_number is none {
+        <button class="small" on.click={inquiry.next_sample()}>"Try a practice strip"</button>
+      } else {
+        <button class="small" on.click={inquiry.stop_practicing()}>"Stop practicing"</button>
+      }
     </header>
     <Figure/>
     <div class="desk">
+      if inquiry.sample_number is some(number) { <Practice number={number} key={number}/> }
       <section id="stage" tabindex="-1">
         if inquiry.open_question is some(question) {
           <Asking question={question} key={question}/>

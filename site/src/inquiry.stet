@@ -8,9 +8,13 @@ import ./rules/machine { Part }
 import ./rules/notes { Notes }
 import ./rules/questions { Answer, Question }
 import ./rules/recheck
+import ./rules/samples
 import ./rules/suspects { dismissal, parts_of, remaining }
 import ./words
 
+pub type SampleNumber = Int where 1 <= it <= samples.all.size
+
+pub live sample_number = SampleNumber.of(router.query("strip")?.to_int() else 0)
 pub live notes = link.read(router.query("answers") else "")
 
 // This is a question that the person has picked, in place of the one that the key would ask.
@@ -52,10 +56,19 @@ pub fn withdraw(question: Question) {
 
 pub fn start_over() { go_to(Notes()) }
 
-fn go_to(next: Notes, ask: Question? = none) {
+pub fn next_sample() {
+  move(Notes(), none, (@sample_number else 0) % samples.all.size + 1)
+}
+
+pub fn stop_practicing() { move(Notes(), none, none) }
+
+fn go_to(next: Notes, ask: Question? = none) { move(next, ask, @sample_number) }
+
+fn move(next: Notes, ask: Question?, strip: SampleNumber?) {
   var fields = List<Text>()
   if not next.answers.is_empty() { fields.push("answers={link.write(next)}") }
   if ask is some(question) { fields.push("ask={question.name}") }
+  if strip is some(number) { fields.push("strip={number}") }
   address = if fields.is_empty() { "/" } else { "/?{fields.join("&")}" }
   router.step(Href.on_this_site(address) else panic("the address has only names and numbers"))
 

@@ -1,0 +1,54 @@
+import test_tabs { css, open_tab }
+import ./helpers { heading }
+
+with test_tabs
+
+test "the first strip can be solved from what it shows" {
+  tab = open_tab("/")
+  tab.click("Try a practice strip")
+  expect tab.texts(css(".strip text")) == ["2,830 mm"] and tab.count(css(".strip .hole")) == 3
+  tab.click("Evenly spaced")
+  tab.type("Distance, mm", "2,830")
+  tab.click("Use this measurement")
+
+  tab.click("Backlit")
+  expect tab.texts(css(".close-up p")) == ["More light comes through."]
+  tab.click("Paler")
+
+  tab.click("Top")
+  expect tab.texts(css(".close-up p")) == ["It’s harder to make out from this face."]
+  tab.click("Underside")
+  expect tab.has_text(css(".close-up p"), "It’s clear on this face. It goes right through.")
+  tab.click("The underside")
+  expect tab.is_visible("Solved. It was the smooth roll.")
+}
+
+test "a misread strip says where to look again, and a tie isn't called solved" {
+  tab = open_tab("/?answers=repeats.2830-20-1.pale.top&strip=1")
+  expect tab.is_visible("Not quite. Look again at the face.")
+  tab.click("Face: The top")
+  tab.click("Can’t tell")
+  expect tab.is_visible("Right so far, but the strip has more to tell.")
+}
+
+test "the hurried measurement skips a faint mark" {
+  tab = open_tab("/?strip=3")
+  expect tab.count(css(".strip .dent")) == 5 and tab.count(css(".strip .faint")) == 2
+}
+
+test "each strip starts with no answers, and the last leads back to the first" {
+  tab = open_tab("/?answers=repeats&strip=6")
+  tab.click("Next strip")
+  expect tab.is_visible("Practice strip 1 of 6") and heading(tab) == "Does the mark repeat?"
+  tab.click("Scattered")
+  tab.click("Start over")
+  expect tab.address() == "/?strip=1"
+  tab.click("Unbroken")
+  tab.click("Stop practicing")
+  expect tab.address() == "/" and tab.count(css(".practice")) == 0
+}
+
+test "a link to a strip that doesn't exist opens the plain key" {
+  tab = open_tab("/?strip={each("0", "7", "x")}&ask=smell")
+  expect tab.count(css(".practice")) == 0 and heading(tab) == "Does the mark repeat?"
+}
