@@ -48,7 +48,9 @@ h1, h2, h3 { margin: 0; font-family: var(--serif); font-weight: 700; line-height
   padding-top: 1rem;
   border-top: 1px solid var(--ink);
 }
-.desk > * { flex: 1 1 16.5rem; min-width: 0 }
+
+/* The scroll margin keeps a heading from ending up under the miniature machine on a phone. */
+.desk > * { flex: 1 1 16.5rem; min-width: 0; scroll-margin-block: 5.5rem 0.5rem }
 
 #stage { flex: 100 1 28rem; container-type: inline-size; outline: none }
 #stage h2 { margin: 0.2rem 0 0.35rem; font-size: clamp(1.4rem, 2.2vw, 1.85rem) }

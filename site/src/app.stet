@@ -3,6 +3,7 @@ import ./views/answers { Answers }
 import ./views/asking { Asking }
 import ./views/figure { Figure }
 import ./views/no_fit { NoFit }
+import ./views/overview { Overview }
 import ./views/practice { Practice }
 import ./views/verdict { Verdict }
 
@@ -18,6 +19,7 @@ view Page() {
       }
     </header>
     <Figure/>
+    <Overview/>
     <div class="desk">
       if inquiry.sample_number is some(number) { <Practice number={number} key={number}/> }
       <section id="stage" tabindex="-1">

@@ -65,6 +65,7 @@ pub fn stop_practicing() { move(Notes(), none, none) }
 fn go_to(next: Notes, ask: Question? = none) { move(next, ask, @sample_number) }
 
 fn move(next: Notes, ask: Question?, strip: SampleNumber?) {
+  is_new_strip = strip is not none and strip != @sample_number
   var fields = List<Text>()
   if not next.answers.is_empty() { fields.push("answers={link.write(next)}") }
   if ask is some(question) { fields.push("ask={question.name}") }
@@ -73,5 +74,7 @@ fn move(next: Notes, ask: Question?, strip: SampleNumber?) {
   router.step(Href.on_this_site(address) else panic("the address has only names and numbers"))
 
   // The control that was pressed may be about to go, so the focus moves to what comes next.
-  Window.focus("stage")
+  next_id = if is_new_strip { "practice" } else { "stage" }
+  Window.focus(next_id)
+  Window.scroll_into_view(next_id)
 }

@@ -164,4 +164,5 @@ pub fn leader(part: Part) -> (Point, Point) {
   (at(hub.x.clamp(left + 6.0, left + column_width - 20.0), y), hub)
 }
 
+pub const headbox_outline = "M6 152V90q0-10 10-10h42q10 0 10 10v38l24 19v4l-14 1z"
 const headbox_middle = at(36.0, 104.0)

@@ -1,21 +1,28 @@
 figure { margin: 0.7rem 0 0; border-top: 2px solid var(--ink) }
 
 /* The labels can't be read much below this width, so a narrower screen scrolls sideways. */
-.scroller { overflow-x: auto }
+#scroller { overflow-x: auto }
 .plate { min-width: 70rem }
 
 /* The columns are as wide as the sections are in the drawing. */
 .sections {
   display: grid;
   grid-template-columns: 395fr 295fr 400fr 310fr;
-  margin: 0;
-  padding: 0;
-  list-style: none;
   border-bottom: 1px solid var(--rule);
 }
-.sections li { padding: 0.2rem 0; color: var(--soft-ink); font-size: 0.78rem }
-.sections li + li { padding-left: 0.6rem; border-left: 1px solid var(--rule) }
-.sections .kicker { margin-right: 0.6rem; color: var(--ink) }
+.sections button {
+  display: flex;
+  flex-wrap: wrap;
+  align-items: baseline;
+  justify-content: start;
+  gap: 0 0.6rem;
+  padding: 0.2rem 0;
+  border-radius: 0;
+  color: var(--soft-ink);
+  font-size: 0.78rem;
+}
+.sections button + button { padding-left: 0.6rem; border-left: 1px solid var(--rule) }
+.sections .kicker { color: var(--ink) }
 
 /* A row has room for its longest reason, so that the page doesn't jump as parts are ruled out. */
 .labels { display: grid; grid-template-columns: repeat(10, minmax(0, 1fr)); min-height: 3.5rem }
@@ -42,4 +49,23 @@ figure { margin: 0.7rem 0 0; border-top: 2px solid var(--ink) }
 .out b { color: inherit; font-weight: 400; text-decoration: line-through; text-decoration-thickness: 0.5px }
 .out span { font: italic 0.82rem/1.12 var(--serif) }
 
-figcaption { margin: 0; color: var(--soft-ink); font-size: 0.8rem; line-height: 1.35 }
+figcaption {
+  display: flex;
+  align-items: baseline;
+  justify-content: space-between;
+  gap: 1rem;
+  margin: 0;
+  color: var(--soft-ink);
+  font-size: 0.8rem;
+  line-height: 1.35;
+}
+figcaption button { flex: none; color: inherit; font: inherit }
+
+@media (prefers-reduced-motion: reduce) {
+  figcaption button { display: none }
+}
+
+/* With the whole drawing in sight, there's nowhere for a section's button to slide it. */
+@media (width >= 75rem) {
+  .sections button { pointer-events: none }
+}

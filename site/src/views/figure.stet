@@ -1,4 +1,5 @@
 // The machine, with a label for each part.
+import page
 import ../drawing/layout
 import ../inquiry
 import ../rules/machine { Part, Section }
@@ -9,13 +10,21 @@ import ./side_view { SideView }
 
 pub view Figure() {
   var opened: Part? = none
+  var is_paused = false
 
-  <figure>
-    <div class="scroller">
+  task keep_a_suspect_in_sight {
+    restart on inquiry.suspect_parts
+
+    _ = await Window.next_frame()
+    if inquiry.suspect_parts.first() is some(part) { slide_to(part) }
+  }
+
+  <figure style.--motion={if @is_paused { "paused" } else { "running" }}>
+    <div class="sections">
+      for section in Section.all { <SectionTally section={section}/> }
+    </div>
+    <div id="scroller">
       <div class="plate">
-        <ul class="sections">
-          for section in Section.all { <SectionTally section={section}/> }
-        </ul>
         <div class="labels above">
           for part in layout.labels_above { <Label part={part} on.open={@opened = part}/> }
         </div>
@@ -26,38 +35,49 @@ pub view Figure() {
       </div>
     </div>
     <figcaption>
-      if spotlight.current is some(shown) {
-        {explanation(shown)}
-      } else {
-        "Parts in color are still suspects. Press any part to see how it can mark the sheet."
-      }
+      <p>{caption(spotlight.current)}</p>
+      <button class="link" on.click={@is_paused = not @is_paused}>
+        if @is_paused { "Run" } else { "Pause" }
+      </button>
     </figcaption>
   </figure>
   if @opened is some(part) { <PartCard part={part} on.close={@opened = none}/> }
 }
 
-fn explanation(shown: Spotlight) -> Text {
+// Where the drawing is wider than the screen, this slides it along without scrolling the page.
+fn slide_to(part: Part) {
+  if Window.matches_media("(min-width: 75rem)") { return }
+  (some(plate), some(label)) = (page.rect(".plate"), page.rect("#label-{part.name}")) else return
+  Window.scroll("scroller", (label.x - plate.x - label.width / 2.0).to_int_clamped(), 0)
+}
+
+fn caption(current: Spotlight?) -> Text {
+  shown = current else return "Parts in color are still suspects. Press any part to see its faults."
   name = words.name(shown.part)
-  match (shown.rhythm, shown.part.turn_mm) {
-    (:repeats, some(turn_mm)) => {
-      opening = if shown.is_example { "For example, a" } else { "A" }
-      "{opening} flaw on the {name} prints once a turn, so its marks are {words.millimeters(turn_mm)} apart."
-    }
-    (:unbroken, _) =>
-      "A fault at the {name} that never lets up draws one line, all the way to the reel."
-    else => "Trouble that comes and goes at the {name} leaves marks with no rhythm."
+  if shown.rhythm == :repeats and shown.part.turn_mm is some(turn_mm) {
+    opening = if shown.is_example { "For example, a" } else { "A" }
+    spacing = words.millimeters(turn_mm)
+    "{opening} flaw on the {name} prints once a turn, so its marks are {spacing} apart."
+  } else if shown.rhythm == :unbroken {
+    "A fault at the {name} that never lets up draws one line, all the way to the reel."
+  } else {
+    "Trouble that comes and goes at the {name} leaves marks with no rhythm."
   }
 }
 
 view SectionTally(section: Section) {
   live count = inquiry.suspect_parts.count(part => part.section == section)
 
-  <li>
+  fn show() {
+    if Part.all.first_where(it => it.section == section) is some(part) { slide_to(part) }
+  }
+
+  <button class="plain" on.click={show()}>
     <span class="kicker">{section.label}</span>
     <span class="tally">
       if @count == 0 { "Ruled out" } else { "{words.parts(@count)} left" }
     </span>
-  </li>
+  </button>
 }
 
 view Label(part: Part, on.open) {

@@ -36,7 +36,7 @@ test "each kind of answer has its reason" {
 
 test "the last suspect prints marks at its own spacing, from where it touches the sheet" {
   tab = open_tab("/?answers=1885-20-1")
-  expect tab.texts(css("figcaption"))
+  expect tab.texts(css("figcaption p"))
     == ["A flaw on the calender roll prints once a turn, so its marks are 1,885 mm apart."]
 
   // The drawing has 20 mm to a unit.

@@ -1,8 +1,8 @@
 .measuring {
   display: grid;
-  grid-template-columns: repeat(auto-fit, minmax(min(20rem, 100%), 1fr));
+  grid-template-columns: repeat(auto-fit, minmax(min(19rem, 100%), 1fr));
   align-items: start;
-  gap: 0.8rem 2rem;
+  gap: 0.8rem 1.5rem;
   min-height: 10rem;
   padding: 0.85rem;
   border: 1px solid var(--rule);

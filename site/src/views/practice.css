@@ -1,7 +1,7 @@
-section.practice { flex-basis: 19.5rem }
+section.practice { flex-basis: 19.5rem; outline: none }
 
 header { display: flex; align-items: baseline; justify-content: space-between }
-header button { font-size: 0.8rem }
+header button { color: inherit; font-size: 0.8rem }
 
 .story, .outcome { margin: 0.4rem 0 0.6rem; font: italic 0.95rem/1.3 var(--serif) }
 .outcome { font-style: normal; font-weight: 700 }

@@ -9,7 +9,7 @@ pub view Practice(number: inquiry.SampleNumber) {
   var look = Look.top
   live sample = samples.all[number - 1]
 
-  <section class="practice" aria-label="Practice strip">
+  <section id="practice" class="practice" tabindex="-1" aria-label="Practice strip">
     <header>
       <h2 class="kicker">"Practice strip {number} of {samples.all.size}"</h2>
       <button class="link" on.click={inquiry.next_sample()}>"Next strip"</button>

@@ -13,6 +13,7 @@ svg { display: block; width: 100%; fill: none; stroke-linejoin: round; overflow:
 .detail { stroke-width: 0.5 }
 .leader { stroke: var(--ink); stroke-width: 0.5 }
 .pin { fill: var(--ink); stroke: none }
+.detail, .leader, .pin { pointer-events: none }
 
 .part.out { stroke: var(--soft-ink); opacity: 0.36 }
 .out .body { fill: var(--page) }
@@ -29,9 +30,9 @@ svg { display: block; width: 100%; fill: none; stroke-linejoin: round; overflow:
 .flaw { stroke: var(--ink); stroke-width: 7 }
 
 @media (prefers-reduced-motion: no-preference) {
-  .spokes { animation: turn linear infinite }
+  .spokes { animation: turn linear infinite var(--motion) }
   .spokes.backward { animation-direction: reverse }
-  .trail { animation: travel linear infinite }
+  .trail { animation: travel linear infinite var(--motion) }
 }
 
 @keyframes travel { from { stroke-dashoffset: var(--period) } }

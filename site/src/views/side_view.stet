@@ -85,7 +85,7 @@ view Roll(wheel: Wheel) {
 
 view Headbox() {
   <path class="body" d="M20 152v76a16 16 0 0 1-16 16v16a32 32 0 0 0 32-32v-76"/>
-  <path class="body" d="M6 152V90q0-10 10-10h42q10 0 10 10v38l24 19v4l-14 1z"/>
+  <path class="body" d={layout.headbox_outline}/>
   <path class="detail" d="M6 116q5-4 10.3 0t10.3 0 10.3 0 10.3 0 10.3 0 10.3 0 M84 140V96m-5 0h10"/>
   <circle class="detail" cx="26" cy="136" r="8"/>
   <circle class="detail" cx="56" cy="139" r="8"/>

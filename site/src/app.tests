@@ -1,0 +1,38 @@
+import test_tabs { css, open_tab, wait }
+
+with test_tabs
+
+test "no screen is wider than a phone" {
+  set_time_limit(120s)
+  tab = open_tab("/")
+  tab.resize(340, 700)
+  for answers in ["", "repeats", "3765-20-1", "4712-20-1.unsure-face", "5660-40-2&ask=spacing"] {
+    tab.visit("/?strip=1&answers={answers}")
+    expect not tab.overflows_horizontally(css("html"))
+  }
+}
+
+test "on a phone, the drawing slides to the suspect, and to a section that's pressed" {
+  tab = open_tab("/?answers=repeats")
+  tab.resize(390, 800)
+  tab.type("Distance, mm", "1885")
+  tab.click("Use this measurement")
+  wait(1s)
+  expect 0.0 < tab.bounding_box(css("#label-calender_roll")).x < 290.0
+  expect tab.count(css(".overview .suspect")) == 1
+  tab.click(css(".sections button:nth-child(2)"))
+  expect 0.0 < tab.bounding_box(css("#label-grooved_roll")).x < 290.0
+}
+
+test "the machine can be paused and run again" {
+  tab = open_tab("/")
+  tab.click("Pause")
+  expect (tab.attribute(css("figure"), "style") else "").contains("paused")
+  tab.click("Run")
+  expect (tab.attribute(css("figure"), "style") else "").contains("running")
+}
+
+test "the page survives random use" {
+  set_time_limit(120s)
+  open_tab(each("/", "/?answers=repeats&strip=3")).run_random_steps(80)
+}

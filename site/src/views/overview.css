@@ -1,0 +1,17 @@
+svg { display: none; fill: none; stroke: var(--rule); stroke-width: 3 }
+g { transition: stroke 0.6s }
+.suspect { stroke: var(--accent) }
+.suspect .solid { fill: var(--tint) }
+.paper { stroke: var(--ink) }
+
+@media (width < 40rem) and (height > 34rem) {
+  svg {
+    display: block;
+    position: sticky;
+    top: 0;
+    z-index: 2;
+    width: 100%;
+    height: 5rem;
+    background: var(--page);
+  }
+}
