@@ -54,6 +54,10 @@ pub fn withdraw(question: Question) {
   go_to(rest)
 }
 
+pub fn withdraw_last() {
+  if @notes.answers.last() is some(answer) { withdraw(answer.question()) }
+}
+
 pub fn start_over() { go_to(Notes()) }
 
 pub fn next_sample() {

@@ -17,6 +17,14 @@ pub view Answers() {
       <button
         class="small"
         disabled={inquiry.notes.answers.is_empty()}
+        on.click={inquiry.withdraw_last()}
+      >
+        <Icon name={icons.arrow_left}/>
+        "Take one back"
+      </button>
+      <button
+        class="small"
+        disabled={inquiry.notes.answers.is_empty()}
         on.click={inquiry.start_over()}
       >
         <Icon name={icons.rotate_ccw}/>

@@ -53,3 +53,11 @@ test "starting over clears everything, and Back restores it" {
   tab.back()
   expect suspects_shown(tab).size == 3
 }
+
+test "answers are taken back from the latest, and not from the bottom of the list" {
+  tab = open_tab("/?answers=top.repeats")
+  tab.click("Take one back")
+  expect tab.address() == "/?answers=top"
+  tab.click("Take one back")
+  expect tab.address() == "/" and tab.is_disabled("Take one back")
+}
