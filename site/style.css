@@ -77,3 +77,12 @@ h1, h2, h3 { margin: 0; font-family: var(--serif); font-weight: 700; line-height
   line-height: 1.35;
 }
 .checks h3 { font-size: 1.2rem }
+
+.small-print {
+  display: grid;
+  grid-template-columns: repeat(auto-fit, minmax(min(17rem, 100%), 1fr));
+  gap: 0.8rem 2rem;
+  margin-top: 1.75rem;
+  padding-top: 0.8rem;
+  border-top: 1px solid var(--rule);
+}

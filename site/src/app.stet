@@ -33,5 +33,26 @@ view Page() {
       </section>
       <Answers/>
     </div>
+    <SmallPrint/>
   </main>
+}
+
+view SmallPrint() {
+  <footer class="small-print">
+    <p class="aside">
+      <b>"Why the spacing matters. "</b>
+      "A flaw on a roll or a loop of fabric touches the sheet once each time round. So the gap "
+      "between marks is the roll’s circumference, or the loop’s length."
+    </p>
+    <p class="aside">
+      <b>"This machine is invented. "</b>
+      "So are its faults, and its sheet never stretches, as a real one does by a few percent. "
+      "On a running machine, look only from outside the guards."
+    </p>
+    <p class="aside">
+      <b>"Handing over? "</b>
+      "Your answers are in this page’s address. Send the link, and the next shift starts where "
+      "you left off."
+    </p>
+  </footer>
 }

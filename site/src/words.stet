@@ -91,9 +91,9 @@ pub table meaning(sign: Sign) -> Str {
   :hole      => "It goes right through."
   :dent      => "It’s pressed in, but not through."
   :streak    => "It’s a line or a smear."
-  :top       => "It’s plainer on the top face."
-  :underside => "It’s plainer on the wire side."
-  :both      => "It’s as plain on either face."
+  :top       => "It’s clearer on the top face."
+  :underside => "It’s clearer on the wire side."
+  :both      => "It’s as clear on either face."
   :glazed    => "It’s shinier than the sheet."
   :rough     => "Its fibers are lifted or scuffed."
   :plain     => "It has the sheet’s own finish."

@@ -16,7 +16,7 @@ pub const all: List<Sample> = [
   },
   Sample {
     culprit: :top_felt,
-    story: "It has been getting plainer all shift.",
+    story: "It has been getting worse all shift.",
     signs: [:unbroken, :streak, :top, :plain, :dark, :wanders],
   },
   Sample {

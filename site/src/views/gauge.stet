@@ -5,10 +5,18 @@ import ../rules/questions { Reading }
 import ../words
 
 pub view Gauge(reading: Reading, faults: [Fault]) {
+  sizes = sizes_near(reading, faults)
+
   <div class="gauge">
-    <p class="aside">"Nearest sizes to {words.reading(reading)}"</p>
+    <p class="aside">
+      if sizes.is_empty() {
+        "Nothing that fits your other answers leaves evenly spaced marks."
+      } else {
+        "Nearest to {words.reading(reading)}, given your other answers"
+      }
+    </p>
     <ul>
-      for size in sizes_near(reading, faults) {
+      for size in sizes {
         <Row size={size} tolerance_mm={reading.tolerance_mm}/>
       }
     </ul>

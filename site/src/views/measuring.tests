@@ -61,3 +61,9 @@ test "can't tell ignores a distance that was typed" {
   tab.click("Can’t tell")
   expect tab.is_visible("Question 3") and suspects_shown(tab).size == 19
 }
+
+test "the gauge says so when no suspect repeats" {
+  tab = open_tab("/?answers=scattered&ask=spacing")
+  tab.type("Distance, mm", "2830")
+  expect tab.is_visible("Nothing that fits your other answers leaves evenly spaced marks.")
+}

@@ -58,9 +58,7 @@ view TapeHints(reading: Reading, faults: [Fault]) {
       "As {miscount.gaps.with_noun("gap", "gaps")}, that distance fits {named(miscount.parts)}."
     </p>
   }
-  if faults.any(fault => fault.spacing_mm() is not none) {
-    <Gauge reading={reading} faults={faults}/>
-  }
+  <Gauge reading={reading} faults={faults}/>
 }
 
 // A few parts are named, and more are only counted.
