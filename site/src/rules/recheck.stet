@@ -6,6 +6,7 @@ import ./suspects { fits, parts_of }
 
 fn clashes(fault: Fault, answers: [Answer]) -> List<Answer> {
   claim every answer in answers { result.has(answer) == not fits(fault, answer) }
+  claim result.size == answers.count(answer => not fits(fault, answer))
 
   answers.filter(answer => not fits(fault, answer))
 }
@@ -16,9 +17,7 @@ pub fn doubts(faults: [Fault], answers: [Answer]) -> List<List<Answer>> {
   claim result.is_empty() == faults.is_empty()
   claim every doubted in result { not fit_without(doubted, faults, answers).is_empty() }
   claim every doubted in result {
-    every fault in faults {
-      doubted.size <= answers.count(answer => not fits(fault, answer))
-    }
+    every fault in faults { doubted.size <= clashes(fault, answers).size }
   }
 
   fewest = faults.map(fault => clashes(fault, answers).size).min() else return []
@@ -43,6 +42,10 @@ pub fn doubts(faults: [Fault], answers: [Answer]) -> List<List<Answer>> {
 
 // The faults that fit all of the answers but the doubted ones.
 pub fn fit_without(doubted: [Answer], faults: [Fault], answers: [Answer]) -> List<Fault> {
+  claim every fault in result {
+    faults.has(fault) and every answer in answers { fits(fault, answer) or doubted.has(answer) }
+  }
+
   faults.filter(fault => answers.all(answer => doubted.has(answer) or fits(fault, answer)))
 }
 
