@@ -9,8 +9,8 @@
   --ink: light-dark(#1f1c19, #ece7dd);
   --soft-ink: light-dark(#6b645a, #a8a094);
   --rule: light-dark(#d6cfc1, #46413a);
-  --accent: light-dark(#c2331a, #ff8466);
-  --tint: color-mix(in srgb, var(--accent) 13%, var(--page));
+  --suspect: light-dark(#c2331a, #ff8466);
+  --tint: color-mix(in srgb, var(--suspect) 13%, var(--page));
   --serif: Georgia, "Liberation Serif", "Times New Roman", serif;
 
   --background: var(--page);

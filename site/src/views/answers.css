@@ -19,7 +19,11 @@ li { display: flex; align-items: center; margin: 0; border-bottom: 1px solid var
 .entry:hover b { text-decoration: underline }
 
 .blank b { color: var(--soft-ink); font: italic 0.9rem var(--serif) }
-.doubted b { color: var(--accent); text-decoration: underline wavy 1px; text-underline-offset: 3px }
+.doubted b {
+  color: var(--suspect);
+  text-decoration: underline wavy 1px;
+  text-underline-offset: 3px;
+}
 .open { background: var(--sheet); box-shadow: inset 2px 0 var(--ink) }
 
 footer { display: flex; flex-wrap: wrap; gap: 0.5rem }

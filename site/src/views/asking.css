@@ -21,10 +21,21 @@
   .choice:hover { border-color: var(--ink) }
 }
 
-footer { display: flex; flex-wrap: wrap; align-items: center; gap: 0.5rem 0.75rem; margin-top: 0.8rem }
+footer {
+  display: flex;
+  flex-wrap: wrap;
+  align-items: center;
+  gap: 0.5rem 0.75rem;
+  margin-top: 0.8rem;
+}
 footer .aside:first-of-type { flex: 1 0 auto }
 
 @container (max-width: 30rem) {
   .choices { grid-auto-flow: row; gap: 0.5rem }
-  .choice { grid-template-columns: 6.5rem 1fr; align-items: center; gap: 0.8rem; padding: 0.5rem 0.7rem }
+  .choice {
+    grid-template-columns: 6.5rem 1fr;
+    align-items: center;
+    gap: 0.8rem;
+    padding: 0.5rem 0.7rem;
+  }
 }

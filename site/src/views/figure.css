@@ -41,12 +41,17 @@ figure { margin: 0.7rem 0 0; border-top: 2px solid var(--ink) }
   font-size: 0.78rem;
   line-height: 1.2;
 }
-.label b { color: var(--accent); font-size: 0.82rem }
+.label b { color: var(--suspect); font-size: 0.82rem }
 .above .label { justify-content: end; border-bottom: 1px solid }
 .below .label { justify-content: start; border-top: 1px solid }
 
 .labels .label.out { border-color: var(--rule); color: var(--soft-ink) }
-.out b { color: inherit; font-weight: 400; text-decoration: line-through; text-decoration-thickness: 0.5px }
+.out b {
+  color: inherit;
+  font-weight: 400;
+  text-decoration: line-through;
+  text-decoration-thickness: 0.5px;
+}
 .out span { font: italic 0.82rem/1.12 var(--serif) }
 
 figcaption {

@@ -17,7 +17,7 @@ li {
   line-height: 1.2;
 }
 b { font-weight: inherit }
-.fits { color: var(--accent); font-weight: 700 }
+.fits { color: var(--suspect); font-weight: 700 }
 
 svg { display: block; width: 100%; fill: none }
 rect { fill: var(--tint) }

@@ -1,6 +1,6 @@
 svg { display: none; fill: none; stroke: var(--rule); stroke-width: 3 }
 g { transition: stroke 0.6s }
-.suspect { stroke: var(--accent) }
+.suspect { stroke: var(--suspect) }
 .suspect .solid { fill: var(--tint) }
 .paper { stroke: var(--ink) }
 

@@ -4,10 +4,15 @@ header { display: flex; align-items: start; justify-content: space-between; gap:
 h2 { margin: 0.2rem 0 0; font-size: 1.8rem }
 h3 { font-size: 1.15rem }
 
-article { padding-top: 0.8rem; border-top: 1px solid var(--rule); color: var(--soft-ink); font-size: 0.88rem }
+article {
+  padding-top: 0.8rem;
+  border-top: 1px solid var(--rule);
+  color: var(--soft-ink);
+  font-size: 0.88rem;
+}
 .suspect { color: var(--ink) }
 .standing { white-space: nowrap }
-.suspect .standing { color: var(--accent) }
+.suspect .standing { color: var(--suspect) }
 
 dl {
   display: grid;

@@ -7,7 +7,12 @@ svg { display: block; width: 100%; fill: none; stroke-linejoin: round; overflow:
 .drips { stroke-dasharray: 2 6; opacity: 0.7 }
 .scale { stroke: var(--ink); stroke-width: 0.8 }
 
-.part { stroke: var(--accent); stroke-width: 0.8; cursor: pointer; transition: opacity 0.6s, stroke 0.6s }
+.part {
+  stroke: var(--suspect);
+  stroke-width: 0.8;
+  cursor: pointer;
+  transition: opacity 0.6s, stroke 0.6s;
+}
 .body { fill: var(--tint); stroke-width: 1.3; transition: fill 0.6s }
 .loop { stroke-width: 1.3 }
 .detail { stroke-width: 0.5 }
@@ -23,7 +28,7 @@ svg { display: block; width: 100%; fill: none; stroke-linejoin: round; overflow:
 /* A loop is too thin to point at, so it has a wider stroke that can't be seen. */
 .reach { stroke: transparent; stroke-width: 12 }
 
-.trail { stroke: var(--accent); stroke-width: 8; stroke-linecap: round; pointer-events: none }
+.trail { stroke: var(--suspect); stroke-width: 8; stroke-linecap: round; pointer-events: none }
 .trail.repeats { stroke-dasharray: 0 var(--period) }
 .trail.scattered { stroke-dasharray: 0 60 0 210 0 25 0 140 0 330 0 45 0 90 }
 .trail.unbroken { stroke-width: 3.5 }

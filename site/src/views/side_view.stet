@@ -39,6 +39,7 @@ view Trail(shown: Spotlight) {
   </g>
 }
 
+// The keyboard reaches a part through its label, which is a button.
 view PartDrawing(part: Part, on.open) {
   (label, hub) = layout.leader(part)
 
@@ -47,6 +48,7 @@ view PartDrawing(part: Part, on.open) {
     class.out={not inquiry.suspect_parts.has(part)}
     class.lit={spotlight.pointed_at == part}
     data-part={part.name}
+    role="presentation"
     on.click={on.open()}
     on.pointerenter={spotlight.point_at(part)}
     on.pointerleave={spotlight.point_at(none)}
