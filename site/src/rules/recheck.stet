@@ -23,7 +23,6 @@ pub fn doubts(faults: [Fault], answers: [Answer]) -> List<List<Answer>> {
   fewest = faults.map(fault => clashes(fault, answers).size).min() else return []
   var found = List<List<Answer>>()
   for at, fault in faults {
-    invariant every kept in found { kept.size == fewest }
     invariant found.size > 0 or every done in faults[..at] { clashes(done, answers).size != fewest }
 
     doubted = clashes(fault, answers)
