@@ -22,3 +22,11 @@ test "the parts are listed in the order that the sheet meets them" {
   lengths = Part.all.map(part => sheet_after(part).length)
   for i in 1..lengths.size { expect lengths[i] <= lengths[i - 1] }
 }
+
+test "a leader line starts at its own label" {
+  (row, edge) = each((labels_above, 0.0), (labels_below, 300.0))
+  for column, part in row {
+    start = leader(part).0
+    expect start.y == edge and (start.x / 140.0).floor() == F64(column)
+  }
+}

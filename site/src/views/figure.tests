@@ -42,6 +42,7 @@ test "the last suspect prints marks at its own spacing, from where it touches th
   // The drawing has 20 mm to a unit.
   expect (tab.attribute(css(".trail.repeats"), "style") else "").contains("94.25px")
   expect (tab.attribute(css(".trail path:not(.flaw)"), "d") else "").starts_with("M1238.00 150.00")
+  expect (tab.attribute(css(".flaw"), "d") else "").starts_with("M1238.00 149.10 A15.00")
 }
 
 test "a suspect's trail has the rhythm that it's suspected of" {

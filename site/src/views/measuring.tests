@@ -15,6 +15,8 @@ test "the gauge shows what fits as the distance is typed, and the drawing then a
 
   // The grooved roll is 18 mm under, on a scale that ends at 60 mm.
   expect tab.attribute(css(".gauge li:nth-child(3) circle"), "cx") == "-30.0"
+  band_width = tab.attribute(css(".gauge li:nth-child(3) rect"), "width")?.to_float() else 0.0
+  expect band_width.is_near(200.0 / 3.0, 0.01)
   expect suspects_shown(tab).size == 19
   tab.click("Use this measurement")
   expect suspects_shown(tab) == ["Dandy roll", "Grooved roll", "Smooth roll"]

@@ -41,3 +41,8 @@ test "when two answers are wrong, mending one leads on to the other" {
   tab.click("Evenly spaced")
   expect tab.texts(css(".checks h3")) == ["Spacing: 9,000 ± 20 mm"]
 }
+
+test "counting the marks in place of the gaps is pointed out" {
+  expect open_tab("/?answers=7540-20-5").texts(css(".miscount"))
+    == ["Did you count marks, not gaps? As 4 gaps, that distance fits the calender roll."]
+}

@@ -13,10 +13,12 @@ test "the first strip can be solved from what it shows" {
 
   tab.click("Backlit")
   expect tab.texts(css(".close-up p")) == ["More light comes through."]
+  expect tab.count(css(".loupe .halo.pale")) == 1
   tab.click("Paler")
 
   tab.click("Top")
   expect tab.texts(css(".close-up p")) == ["It’s harder to make out from this face."]
+  expect tab.count(css(".loupe .faint .hole")) == 1
   tab.click("Underside")
   expect tab.has_text(css(".close-up p"), "It’s clear on this face. It goes right through.")
   tab.click("The underside")
