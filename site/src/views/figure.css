@@ -74,3 +74,7 @@ figcaption button { flex: none; color: inherit; font: inherit }
 @media (width >= 75rem) {
   .sections button { pointer-events: none }
 }
+
+@media (width < 75rem) {
+  .sections { grid-template-columns: repeat(4, 1fr) }
+}
