@@ -12,6 +12,11 @@ pub type Notes { pub readonly answers: List<Answer> }
 pub fn Notes.new() -> Notes { Notes { answers: [] } }
 
 pub fn Notes.answer_to(self, question: Question) -> Answer? {
+  claim match result {
+    some(found) => @answers.has(found) and found.question() == question
+    none => every answer in @answers { answer.question() != question }
+  }
+
   @answers.first_where(answer => answer.question() == question)
 }
 
