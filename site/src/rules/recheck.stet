@@ -2,10 +2,11 @@
 import ./faults { Fault }
 import ./machine { Part }
 import ./questions { Answer, Gaps, Reading }
-import ./suspects { fits, parts_of }
+import ./suspects { fits, is_true_of, parts_of, remaining }
 
 fn clashes(fault: Fault, answers: [Answer]) -> List<Answer> {
   claim every answer in answers { result.has(answer) == not fits(fault, answer) }
+  claim every answer in result { answers.has(answer) }
   claim result.size == answers.count(answer => not fits(fault, answer))
 
   answers.filter(answer => not fits(fault, answer))
@@ -18,6 +19,17 @@ pub fn doubts(faults: [Fault], answers: [Answer]) -> List<List<Answer>> {
   claim every doubted in result { not fit_without(doubted, faults, answers).is_empty() }
   claim every doubted in result {
     every fault in faults { doubted.size <= clashes(fault, answers).size }
+  }
+
+  // Every shortest list is offered, just once, and nothing else is.
+  claim every fault in faults {
+    result.has(clashes(fault, answers))
+      or any other in faults { clashes(other, answers).size < clashes(fault, answers).size }
+  }
+
+  claim every doubted in result { result.count_of(doubted) == 1 }
+  claim every doubted in result {
+    any fault in faults { doubted == clashes(fault, answers) }
   }
 
   fewest = faults.map(fault => clashes(fault, answers).size).min() else return []
@@ -45,7 +57,52 @@ pub fn fit_without(doubted: [Answer], faults: [Fault], answers: [Answer]) -> Lis
     faults.has(fault) and every answer in answers { fits(fault, answer) or doubted.has(answer) }
   }
 
+  claim every fault in faults {
+    result.has(fault) == every answer in answers { fits(fault, answer) or doubted.has(answer) }
+  }
+
   faults.filter(fault => answers.all(answer => doubted.has(answer) or fits(fault, answer)))
+}
+
+// The harm to avoid is having someone recheck everything but the one answer that he got wrong.
+pub proof fn a_lone_mistake_is_offered(
+  faults: [Fault],
+  answers: [Answer],
+  culprit: Fault,
+  mistake: Answer,
+) {
+  require faults.has(culprit) and remaining(faults, answers).is_empty()
+  require answers.filter(answer => not is_true_of(culprit, answer)) == [mistake]
+  claim any doubted in doubts(faults, answers) { doubted == [mistake] }
+}
+
+// Take any answers whose withdrawal would let a fault fit. No offer is longer, and if none is
+// shorter, then just those answers are offered too.
+pub proof fn every_smallest_recheck_is_offered(
+  faults: [Fault],
+  answers: [Answer],
+  withdrawn: [Answer],
+) {
+  require not fit_without(withdrawn, faults, answers).is_empty()
+
+  spec given = answers.filter(answer => withdrawn.has(answer))
+  claim every doubted in doubts(faults, answers) { doubted.size <= given.size }
+  claim any doubted in doubts(faults, answers) { doubted.size < given.size or doubted == given }
+
+  spec revived = fit_without(withdrawn, faults, answers)[0]
+  clashes_are_among(revived, answers, withdrawn)
+}
+
+proof fn clashes_are_among(fault: Fault, answers: [Answer], withdrawn: [Answer]) {
+  require every answer in answers { fits(fault, answer) or withdrawn.has(answer) }
+
+  spec given = answers.filter(answer => withdrawn.has(answer))
+  spec clashing = answers.filter(answer => not fits(fault, answer))
+  claim clashing.size < given.size or clashing == given
+
+  if answers.size > 0 {
+    clashes_are_among(fault, answers[..answers.size - 1], withdrawn)
+  }
 }
 
 pub data Miscount { gaps: Gaps, parts: List<Part> }

@@ -1,4 +1,6 @@
 import ./faults { known_faults }
+import ./notes { Notes }
+import ./questions { Sign }
 
 fn measured(distance_mm: u16) -> Answer { :measured(Reading { distance_mm }) }
 
@@ -26,6 +28,20 @@ test "two answers are doubted together when neither would do alone" {
   (unbroken, hole) = (Answer.saw(:unbroken), Answer.saw(:hole))
   expect doubts(known_faults, [unbroken, hole, measured(9_000)])
     == [[unbroken, measured(9_000)], [hole, measured(9_000)]]
+}
+
+test "a lone wrong sign is offered, and withdrawing it brings the culprit back" {
+  culprit = each(known_faults)
+  var truth = Notes()
+  for sign in culprit.signs { truth.record(:saw(sign)) }
+  if culprit.spacing_mm() is some(spacing_mm) { truth.record(measured(spacing_mm)) }
+
+  for sign in Sign.all.filter(it => not culprit.signs.has(it)) {
+    answers = truth.after(:saw(sign)).answers
+    if not remaining(known_faults, answers).is_empty() { continue }
+    expect doubts(known_faults, answers).has([Answer.saw(sign)])
+    expect fit_without([:saw(sign)], known_faults, answers).has(culprit)
+  }
 }
 
 test "twice a roll's size suggests a missed mark" {

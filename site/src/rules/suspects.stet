@@ -4,6 +4,8 @@ import ./machine { Part }
 import ./questions { Answer, Reading }
 
 pub fn fits(fault: Fault, answer: Answer) -> Bool {
+  claim result == is_true_of(fault, answer)
+
   match answer {
     :saw(sign) => fault.signs.has(sign)
     :measured(reading) => fault.spacing_mm() is some(spacing) and reading.allows(spacing)
@@ -79,7 +81,8 @@ pub proof fn true_answers_keep_the_culprit(faults: [Fault], answers: [Answer], c
   claim parts_of(remaining(faults, answers)).has(culprit.part)
 }
 
-spec fn is_true_of(culprit: Fault, answer: Answer) -> Bool {
+// Whether someone could truthfully give this answer about the culprit's marks.
+pub spec fn is_true_of(culprit: Fault, answer: Answer) -> Bool {
   match answer {
     :saw(sign) => any left in culprit.signs { left == sign }
     :measured(tape) => could_read(culprit, tape)
