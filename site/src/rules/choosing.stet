@@ -1,8 +1,8 @@
 // Which question to ask next.
 import ./faults { Fault }
 import ./notes { Notes }
-import ./questions { Answer, Distance, Question, Reading }
-import ./suspects { fits }
+import ./questions { Answer, Distance, Question, Reading, Sign }
+import ./suspects { fits, is_true_of }
 
 // A fault gives one, two or three answers to a question, and this divides evenly among them.
 const shares = 6
@@ -10,6 +10,12 @@ const shares = 6
 // The answers that someone could give if this were the fault. The tape is taken to be right, and
 // to have the usual tolerance. There's nothing to measure if the marks don't repeat.
 fn likely_answers(culprit: Fault, question: Question) -> List<Answer> {
+  claim every answer: Answer {
+    result.has(answer) == (answer.question() == question and is_likely(culprit, answer))
+  }
+
+  claim result.is_empty() or shares % result.size == 0
+
   if question != :spacing {
     return culprit.signs_for(question).map(sign => Answer.saw(sign))
   }
@@ -19,15 +25,80 @@ fn likely_answers(culprit: Fault, question: Question) -> List<Answer> {
   [:measured(Reading { distance_mm })]
 }
 
+spec fn is_likely(culprit: Fault, answer: Answer) -> Bool {
+  match answer {
+    :saw(_) => is_true_of(culprit, answer)
+    :measured(tape) => culprit.spacing_mm() is some(mm)
+      and tape.distance_mm == mm
+      and tape.gaps == 1
+      and tape.tolerance_mm == 20
+    :cant_tell(_) => false
+  }
+}
+
+// Whether the answer is true of one suspect, and would rule out another.
+pub spec fn separates(answer: Answer, suspects: [Fault]) -> Bool {
+  (any kept in suspects { is_true_of(kept, answer) })
+    and any lost in suspects { not is_true_of(lost, answer) }
+}
+
+// Whether a true answer to the question could rule a suspect out. The tape is taken to be good to
+// 20 mm, so sizes that are closer than that are left to `tiebreakers`.
+pub spec fn is_worth_asking(question: Question, suspects: [Fault]) -> Bool {
+  if question == :spacing {
+    any culprit in suspects {
+      any other in suspects { is_clear_of(culprit, other) }
+    }
+  } else {
+    any sign: Sign {
+      sign.question == question and separates(:saw(sign), suspects)
+    }
+  }
+}
+
+spec fn is_clear_of(culprit: Fault, other: Fault) -> Bool {
+  spacing_mm = culprit.spacing_mm() else return false
+  other_mm = other.spacing_mm() else return true
+  (Int(spacing_mm) - other_mm).abs() > 20
+}
+
 // How well a question splits the suspects. Each is taken to be the culprit in turn, and the
 // suspects that its answer would rule out are added up. So this is the number that the question
 // rules out on average, times `shares * suspects.size`, which keeps it whole.
 fn split(question: Question, suspects: [Fault]) -> Int {
-  suspects.sum(culprit => {
-    answers = likely_answers(culprit, question)
-    ruled_out = answers.sum(answer => suspects.count(other => not fits(other, answer)))
-    if answers.is_empty() { 0 } else { ruled_out * shares / answers.size }
-  })
+  claim result >= 0
+  claim (result > 0) == is_worth_asking(question, suspects)
+
+  proof likely_answers_decide(question, suspects)
+  suspects.sum(culprit => shares_ruled_out(culprit, question, suspects))
+}
+
+fn shares_ruled_out(culprit: Fault, question: Question, suspects: [Fault]) -> Int {
+  claim result >= 0
+  claim (result > 0) == would_rule_out(culprit, question, suspects)
+
+  answers = likely_answers(culprit, question)
+  ruled_out = answers.sum(answer => suspects.count(other => not fits(other, answer)))
+  if answers.is_empty() { 0 } else { ruled_out * shares / answers.size }
+}
+
+spec fn would_rule_out(culprit: Fault, question: Question, suspects: [Fault]) -> Bool {
+  any answer: Answer {
+    answer.question() == question
+      and is_likely(culprit, answer)
+      and any other in suspects { not is_true_of(other, answer) }
+  }
+}
+
+proof fn likely_answers_decide(question: Question, suspects: [Fault]) {
+  claim is_worth_asking(question, suspects)
+    == any culprit in suspects { would_rule_out(culprit, question, suspects) }
+
+  prove every culprit in suspects {
+    if culprit.spacing_mm() is some(mm) {
+      is_likely(culprit, :measured(Reading { distance_mm: mm }))
+    }
+  }
 }
 
 pub fn average_ruled_out(question: Question, suspects: [Fault]) -> F64 {
@@ -47,6 +118,12 @@ pub fn next_question(suspects: [Fault], notes: Notes) -> Question? {
         some(chosen) => split(chosen, suspects)
         none => 0
       }
+  }
+
+  // Whatever the scores, it never asks in vain, and never stops while a question is worth asking.
+  claim if result is some(chosen) { is_worth_asking(chosen, suspects) }
+  claim (result is none) == every other: Question {
+    notes.answer_to(other) is not none or not is_worth_asking(other, suspects)
   }
 
   open = Question.all.filter(question => notes.answer_to(question) is none)

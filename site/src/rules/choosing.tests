@@ -27,6 +27,37 @@ test "a split is what a question rules out on average" {
   expect average_ruled_out(:track, tied) == 0.0
 }
 
+type FaultNumber = Int where 0 <= it < known_faults.size
+
+// The chance that the culprit's answer rules the other fault out, straight from their signs.
+fn chance_of_ruling_out(culprit: Fault, other: Fault, question: Question) -> F64 {
+  if question == :spacing {
+    if not culprit.signs.has(:repeats) { return 0.0 }
+    apart_mm = (Int(culprit.part.turn_mm else 0) - Int(other.part.turn_mm else 0)).abs()
+    return if other.signs.has(:repeats) and apart_mm <= 20 { 0.0 } else { 1.0 }
+  }
+
+  signs = culprit.signs.filter(sign => sign.question == question)
+  F64(signs.count(sign => not other.signs.has(sign))) / F64(signs.size)
+}
+
+test "the average agrees with a plain sum of chances" (numbers: [FaultNumber], question: Question) {
+  suspects = numbers.map(number => known_faults[number])
+  var expected = 0.0
+  for culprit in suspects {
+    for other in suspects {
+      expected += chance_of_ruling_out(culprit, other, question) / F64(suspects.size)
+    }
+  }
+
+  expect average_ruled_out(question, suspects).is_near(expected, 0.000001)
+}
+
+test "a sign that a fault lists twice is no likelier for it" {
+  either = Fault { part: :wire, title: "", signs: [:hole, :hole, :dent], check: "" }
+  expect average_ruled_out(:shape, [either, Fault { ..either, signs: [:dent] }]) == 0.25
+}
+
 test "twin rolls are asked about the face, which is all that separates them" {
   size_rolls = Answer.measured(Reading { distance_mm: 2_513 })
   expect asked_after([size_rolls]) == Question.face

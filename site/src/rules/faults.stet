@@ -11,8 +11,9 @@ pub fn Fault.spacing_mm(self) -> u16? {
   if @signs.has(:repeats) { @part.turn_mm } else { none }
 }
 
+// Each comes once, even if the fault lists it twice.
 pub fn Fault.signs_for(self, question: Question) -> List<Sign> {
-  @signs.filter(sign => sign.question == question)
+  question.signs().filter(sign => @signs.has(sign))
 }
 
 pub fn faults_of(part: Part) -> List<Fault> { known_faults.filter(fault => fault.part == part) }
