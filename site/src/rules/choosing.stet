@@ -134,9 +134,53 @@ pub fn next_question(suspects: [Fault], notes: Notes) -> Question? {
 // When the key has stopped at a tie, these are the questions that could still break it: those that
 // got "can't tell", and the spacing if a closer measurement could tell the sizes apart.
 pub fn tiebreakers(suspects: [Fault], notes: Notes) -> List<Question> {
+  claim every question: Question {
+    result.has(question)
+      == ((notes.answers.has(:cant_tell(question)) and is_worth_asking(question, suspects))
+        or (question == :spacing and sizes_differ(suspects)))
+  }
+
   sizes = Set.of(suspects.filter_map(fault => fault.spacing_mm()))
   Question.all.filter(question => {
     is_in_doubt = notes.answers.has(:cant_tell(question))
     (is_in_doubt and split(question, suspects) > 0) or (question == :spacing and sizes.size > 1)
   })
+}
+
+spec fn sizes_differ(suspects: [Fault]) -> Bool {
+  any one in suspects {
+    any other in suspects {
+      one.spacing_mm() is some(one_mm)
+        and other.spacing_mm() is some(other_mm)
+        and one_mm != other_mm
+    }
+  }
+}
+
+// The harm to avoid is "No other question separates them" when one does. Once the key has stopped,
+// take any answer at all that would separate the suspects, such as a reading to the millimeter. Its
+// question is offered, unless a sign has already been given for it.
+pub proof fn no_way_to_break_a_tie_is_hidden(suspects: [Fault], notes: Notes, answer: Answer) {
+  require every suspect in suspects {
+    every given in notes.answers { fits(suspect, given) }
+  }
+
+  require next_question(suspects, notes) is none and separates(answer, suspects)
+  claim tiebreakers(suspects, notes).has(answer.question())
+    or notes.answer_to(answer.question()) is some(:saw(_))
+}
+
+// Nor is anyone sent back to the strip for nothing.
+pub proof fn every_tiebreaker_can_help(suspects: [Fault], notes: Notes, question: Question) {
+  require tiebreakers(suspects, notes).has(question)
+  claim any answer: Answer {
+    answer.question() == question and separates(answer, suspects)
+  }
+
+  likely_answers_decide(question, suspects)
+  prove every culprit in suspects {
+    if culprit.spacing_mm() is some(mm) {
+      is_true_of(culprit, :measured(Reading { distance_mm: mm, tolerance_mm: 0 }))
+    }
+  }
 }

@@ -46,6 +46,18 @@ test "the closer size doesn't win a tie, but a closer measurement does" {
   expect heading(tab) == "It’s probably the smooth roll"
 }
 
+test "sizes too close to be asked about are still offered, and three gaps separate them" {
+  // The rolls are 3,142 and 3,157 mm round.
+  tab = open_tab("/?answers=repeats.underside.plain.dark.steady.unsure-shape")
+  expect tab.texts(css(".checks b")) == ["Couch roll", "Suction roll"]
+  expect tab.texts(css(".more button")) == ["Spacing", "Shape"]
+  tab.click(css(".more button", text: "Spacing"))
+  tab.type("Distance, mm", "9470")
+  tab.type("Gaps spanned", "3")
+  tab.click("Use this measurement")
+  expect heading(tab) == "It’s probably the suction roll"
+}
+
 test "a tie that nothing can break says so" {
   tab = open_tab("/?answers=scattered.rough.both")
   expect tab.texts(css(".checks b")) == ["Granite roll", "Smooth roll"]
