@@ -1,15 +1,33 @@
 // The sizes that are worth showing beside a measurement.
 import ./faults { Fault }
 import ./machine { Part }
+import ./notes { Notes }
 import ./questions { Reading }
-import ./suspects { parts_of }
+import ./suspects { is_true_of, parts_of, remaining }
 
 pub data Comparison { key part: Part, miss_mm: Int, fits: Bool }
 
 // Every repeating part that the reading allows, and the next size down and up, smallest first.
 pub fn sizes_near(reading: Reading, faults: [Fault]) -> List<Comparison> {
+  claim every part: Part {
+    says_fits(result, part)
+      == any fault in faults { fault.part == part and is_true_of(fault, :measured(reading)) }
+  }
+
+  claim every size in result {
+    size.part.turn_mm is some(turn_mm)
+      and size.miss_mm == turn_mm * reading.gaps - reading.distance_mm
+      and size.fits == (size.miss_mm.abs() <= reading.tolerance_mm)
+  }
+
   repeating = parts_of(faults.filter(fault => fault.spacing_mm() is not none))
   all = repeating.filter_map(part => compare(part, reading)).sorted_by(it => it.miss_mm)
+  prove every part in repeating { compare(part, reading) is some(size) and all.has(size) }
+  prove every fault in faults { fault.spacing_mm() is none or repeating.has(fault.part) }
+  prove every fault in faults {
+    if is_true_of(fault, :measured(reading)) { says_fits(all, fault.part) }
+  }
+
   next_down = all.last_where(it => not it.fits and it.miss_mm < 0)?.miss_mm
   next_up = all.first_where(it => not it.fits and it.miss_mm > 0)?.miss_mm
   all.filter(it => it.fits or it.miss_mm == next_down or it.miss_mm == next_up)
@@ -18,4 +36,28 @@ pub fn sizes_near(reading: Reading, faults: [Fault]) -> List<Comparison> {
 fn compare(part: Part, reading: Reading) -> Comparison? {
   turn_mm = try part.turn_mm
   Comparison { part, miss_mm: reading.miss_mm(turn_mm), fits: reading.allows(turn_mm) }
+}
+
+spec fn says_fits(sizes: [Comparison], part: Part) -> Bool {
+  any size in sizes { size.part == part and size.fits }
+}
+
+// While a reading is typed, the gauge compares it with the faults that fit the other answers. The
+// parts that it says fit are just those that stay when the reading is used, even in place of
+// another.
+pub proof fn the_gauge_names_what_stays(
+  faults: [Fault],
+  notes: Notes,
+  reading: Reading,
+  part: Part,
+) {
+  spec compared = remaining(faults, notes.after(:cant_tell(:spacing)).answers)
+  spec kept = remaining(faults, notes.after(:measured(reading)).answers)
+  claim says_fits(sizes_near(reading, compared), part) == parts_of(kept).has(part)
+
+  prove every fault in kept {
+    compared.has(fault) and is_true_of(fault, :measured(reading))
+  }
+
+  prove every fault in compared { kept.has(fault) or not is_true_of(fault, :measured(reading)) }
 }

@@ -52,6 +52,11 @@ pub proof fn doubt_eliminates_nothing(faults: [Fault], notes: Notes, question: Q
 
 // The notes as they would be with this answer.
 pub fn Notes.after(self, answer: Answer) -> Notes {
+  claim every other: Answer {
+    result.answers.has(other)
+      == (other == answer or (@answers.has(other) and other.question() != answer.question()))
+  }
+
   var changed = self
   changed.record(answer)
   changed

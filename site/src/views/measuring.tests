@@ -22,6 +22,15 @@ test "the gauge shows what fits as the distance is typed, and the drawing then a
   expect suspects_shown(tab) == ["Dandy roll", "Grooved roll", "Smooth roll"]
 }
 
+test "the gauge heeds the other answers, but not the measurement that's being replaced" {
+  // The smooth roll is within the tolerance too, but leaves no dent.
+  tab = open_tab("/?answers=dent.9500-20-1&ask=spacing")
+  tab.type("Distance, mm", "2832")
+  expect tab.texts(css(".gauge .fits b")) == ["Grooved roll", "Dandy roll"]
+  tab.click("Use this measurement")
+  expect suspects_shown(tab) == ["Dandy roll", "Grooved roll"]
+}
+
 test "spanning four gaps separates rolls that one gap leaves tied" {
   tab = open_tab("/?answers=repeats")
   tab.type("Gaps spanned", "4")
