@@ -21,12 +21,15 @@ pub fn Notes.answer_to(self, question: Question) -> Answer? {
 }
 
 pub fn Notes.reading(self) -> Reading? {
+  claim every tape: Reading { (result == tape) == @answers.has(:measured(tape)) }
+
   if @answer_to(:spacing) is some(:measured(reading)) { reading } else { none }
 }
 
 // Adds an answer, in place of any earlier one to its question.
 pub fn Notes.record(edit self, answer: Answer) {
   claim @answers.last() == answer
+  claim @answers == (old @answers).filter(other => other.question() != answer.question()) + [answer]
   claim every other in @answers { other == answer or (old @answers).has(other) }
   claim every other in old @answers { other.question() == answer.question() or @answers.has(other) }
 
@@ -35,6 +38,7 @@ pub fn Notes.record(edit self, answer: Answer) {
 }
 
 pub fn Notes.withdraw(edit self, question: Question) {
+  claim @answers == (old @answers).filter(answer => answer.question() != question)
   claim every answer in @answers { answer.question() != question and (old @answers).has(answer) }
   claim every answer in old @answers { answer.question() == question or @answers.has(answer) }
 
