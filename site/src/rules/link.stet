@@ -2,9 +2,25 @@
 import ./notes { Notes }
 import ./questions { Answer, Distance, Gaps, Question, Reading, Sign, Tolerance }
 
-pub fn write(notes: Notes) -> Text { notes.answers.map(write_answer).join(".") }
+pub fn write(notes: Notes) -> Text {
+  claim read(result) == notes
+  claim every byte in result.bytes { byte == '.' or is_in_a_word(byte) }
+
+  words = notes.answers.map(write_answer)
+  text = words.join(".")
+  proof words_split_back(words)
+  proof words_read_back(words, notes.answers)
+  prove answers_in(text) == notes.answers
+  text
+}
+
+// An address carries these as they are, so nothing has to be escaped.
+spec fn is_in_a_word(byte: u8) -> Bool { byte is 'a'..='z' | '0'..='9' | '-' }
 
 fn write_answer(answer: Answer) -> Text {
+  claim read_answer(result) == answer
+  claim every byte in result.bytes { is_in_a_word(byte) }
+
   match answer {
     :saw(sign) => sign.name
     :measured(reading) => "{reading.distance_mm}-{reading.tolerance_mm}-{reading.gaps}"
@@ -14,24 +30,43 @@ fn write_answer(answer: Answer) -> Text {
 
 // A word that can't be read is left out, so its question is simply asked again.
 pub fn read(text: Str) -> Notes {
-  var notes = Notes()
-  for word in text.split('.') {
-    if read_answer(word) is some(answer) { notes.record(answer) }
-  }
+  claim never panics
 
-  notes
+  Notes.of(answers_in(text))
+}
+
+fn answers_in(text: Str) -> List<Answer> {
+  text.split('.').list().filter_map(word => read_answer(word))
 }
 
 fn read_answer(word: Str) -> Answer? {
-  match word.split('-').list() {
-    [name] => Answer.saw(try Sign.from_name(name))
-    ["unsure", name] => Answer.cant_tell(try Question.from_name(name))
-    [distance, tolerance, gaps] => Answer.measured(Reading {
-      distance_mm: try Distance.of(try distance.to_int()),
-      tolerance_mm: try Tolerance.of(try tolerance.to_int()),
-      gaps: try Gaps.of(try gaps.to_int()),
-    })
-    else => none
+  (first, some(rest)) = word.cut('-') else return Answer.saw(try Sign.from_name(word))
+  if first == "unsure" { return Answer.cant_tell(try Question.from_name(rest)) }
+  (tolerance, some(gaps)) = rest.cut('-') else return none
+  Answer.measured(Reading {
+    distance_mm: try Distance.of(try first.to_int()),
+    tolerance_mm: try Tolerance.of(try tolerance.to_int()),
+    gaps: try Gaps.of(try gaps.to_int()),
+  })
+}
+
+proof fn words_split_back(words: [Text]) {
+  require every word in words { not word.has('.') }
+  claim words.size == 0 or words.join(".").parts('.') == words
+
+  if words.size > 1 {
+    words_split_back(words[..words.size - 1])
+    parts_join(words[..words.size - 1].join("."), '.', words[words.size - 1])
+  }
+}
+
+proof fn words_read_back(words: [Text], answers: [Answer]) {
+  require words.size == answers.size
+  require every at in 0..words.size { read_answer(words[at]) == answers[at] }
+  claim words.filter_map(word => read_answer(word)) == answers
+
+  if words.size > 0 {
+    words_read_back(words[..words.size - 1], answers[..answers.size - 1])
   }
 }
 
@@ -45,4 +80,24 @@ test "a damaged link keeps the answers that can be read" {
   expect read("").answers.is_empty()
   expect read("hole..blot.0-20-1.2830-20-0.2830-20.unsure-smell.top").answers
     == [:saw(:hole), :saw(:top)]
+}
+
+test "a word with a piece too many, or a number out of range, is left out" {
+  word = each(
+    "hole-",
+    "unsure",
+    "unsure-face-top",
+    "2830-20-1-1",
+    "2830--20-1",
+    "-2830-20-1",
+    "1000000-20-1",
+    "2830-10000-1",
+    "2830-20-21",
+    "99999999999999999999-20-1",
+  )
+  expect read("top.{word}").answers == [:saw(:top)]
+}
+
+test "of two answers to one question, the later stands" {
+  expect read("hole.top.dent").answers == [:saw(:top), :saw(:dent)]
 }

@@ -11,6 +11,26 @@ pub type Notes { pub readonly answers: List<Answer> }
 
 pub fn Notes.new() -> Notes { Notes { answers: [] } }
 
+// The notes after giving each of these answers in turn.
+pub fn Notes.of(answers: [Answer]) -> Notes {
+  claim if repeats_no_question(answers) { result.answers == answers }
+
+  var notes = Notes()
+  for at, answer in answers {
+    invariant if repeats_no_question(answers) { notes.answers == answers[..at] }
+
+    notes.record(answer)
+  }
+
+  notes
+}
+
+spec fn repeats_no_question(answers: [Answer]) -> Bool {
+  every later in 0..answers.size {
+    every earlier in 0..later { answers[earlier].question() != answers[later].question() }
+  }
+}
+
 pub fn Notes.answer_to(self, question: Question) -> Answer? {
   claim match result {
     some(found) => @answers.has(found) and found.question() == question
