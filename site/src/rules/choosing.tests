@@ -1,9 +1,9 @@
 import ./faults { known_faults }
+import ./recheck { doubts }
 import ./suspects { remaining }
 
 fn asked_after(answers: [Answer]) -> Question? {
-  var notes = Notes()
-  for answer in answers { notes.record(answer) }
+  notes = Notes.of(answers)
   next_question(remaining(known_faults, notes.answers), notes)
 }
 
@@ -69,12 +69,44 @@ test "nobody is asked to measure marks that don't repeat" {
   expect split(:spacing, remaining(known_faults, [rhythm])) == 0
 }
 
+// How someone measures: across so many gaps, with a tape that reads `error_mm` too far.
+data Tape { gaps: Int = 1, tolerance_mm: Int = 20, error_mm: Int = 0 }
+
+const careful_tapes: List<Tape> = [
+  Tape {},
+  Tape { error_mm: -20 },
+  Tape { error_mm: 20 },
+  Tape { tolerance_mm: 0 },
+  Tape { gaps: 2, error_mm: -20 },
+  Tape { gaps: 4, error_mm: 20 },
+  Tape { gaps: 20, tolerance_mm: 200, error_mm: -200 },
+]
+
+const rough_tapes: List<Tape> = [
+  Tape { tolerance_mm: 500, error_mm: -500 },
+  Tape { gaps: 3, tolerance_mm: 9_999, error_mm: 9_999 },
+]
+
+// What someone could answer about this fault. It's kept apart from `likely_answers`, which it
+// checks.
+fn answers_about(culprit: Fault, question: Question, tape: Tape) -> List<Answer> {
+  if question != :spacing {
+    return culprit.signs.filter(sign => sign.question == question).map(sign => Answer.saw(sign))
+  }
+
+  turn_mm = culprit.part.turn_mm else return []
+  if not culprit.signs.has(:repeats) { return [] }
+  distance_mm = Int(turn_mm) * tape.gaps + tape.error_mm
+  [:measured(Reading { distance_mm, tolerance_mm: tape.tolerance_mm, gaps: tape.gaps })]
+}
+
 // Follows every path that true answers can take, and checks where each ends.
-fn trace_to_the_end(culprit: Fault, notes: Notes) {
+fn trace_to_the_end(culprit: Fault, tapes: [Tape], notes: Notes) {
   suspects = remaining(known_faults, notes.answers)
   if next_question(suspects, notes) is some(question) {
-    for answer in likely_answers(culprit, question) + [Answer.cant_tell(question)] {
-      trace_to_the_end(culprit, notes.after(answer))
+    answers = tapes.flat_map(tape => answers_about(culprit, question, tape))
+    for answer in Set.of(answers + [Answer.cant_tell(question)]) {
+      trace_to_the_end(culprit, tapes, notes.after(answer))
     }
 
     return
@@ -84,22 +116,40 @@ fn trace_to_the_end(culprit: Fault, notes: Notes) {
 
   // The key may only stop when nothing that's left to ask could separate the suspects.
   for question in Question.all.filter(open => notes.answer_to(open) is none) {
-    answers = suspects.flat_map(suspect => likely_answers(suspect, question))
+    answers = suspects.flat_map(suspect => answers_about(suspect, question, Tape {}))
     expect remaining(suspects, answers) == suspects
   }
+
+  // A closer measurement is offered just when one to the millimeter could separate them.
+  closest = suspects.flat_map(suspect => answers_about(suspect, :spacing, Tape { tolerance_mm: 0 }))
+  expect tiebreakers(suspects, notes).has(:spacing) == (remaining(suspects, closest) != suspects)
 }
 
 test "any mix of true answers and doubts ends with the culprit, and with nothing left to ask" {
-  trace_to_the_end(each(known_faults), Notes())
+  trace_to_the_end(each(known_faults), careful_tapes + rough_tapes, Notes())
 }
 
 // Whether some run of true answers to the key's questions ends with this fault alone.
-fn can_single_out(culprit: Fault, notes: Notes) -> Bool {
+fn can_single_out(culprit: Fault, tape: Tape, notes: Notes) -> Bool {
   suspects = remaining(known_faults, notes.answers)
   question = next_question(suspects, notes) else return suspects == [culprit]
-  likely_answers(culprit, question).any(answer => can_single_out(culprit, notes.after(answer)))
+  answers = answers_about(culprit, question, tape)
+  answers.any(answer => can_single_out(culprit, tape, notes.after(answer)))
 }
 
-test "every fault can be singled out" {
-  expect known_faults.filter(fault => not can_single_out(fault, Notes())) == []
+test "every fault can be singled out, even by a reading at the edge of its tolerance" {
+  tape = each(careful_tapes)
+  expect known_faults.filter(fault => not can_single_out(fault, tape, Notes())) == []
+}
+
+test "a reading just past its tolerance loses the culprit, and is offered if nothing then fits" {
+  culprit = each(known_faults.filter(fault => fault.signs.has(:repeats)))
+  tape = Tape { gaps: each(1, 4), error_mm: each(-21, 21) }
+  notes = Notes.of(Question.all.map(question => answers_about(culprit, question, tape)[0]))
+  suspects = remaining(known_faults, notes.answers)
+  expect not suspects.has(culprit)
+  if suspects.is_empty() {
+    expect next_question(suspects, notes) is none
+    expect doubts(known_faults, notes.answers).has(answers_about(culprit, :spacing, tape))
+  }
 }
