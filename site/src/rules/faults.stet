@@ -16,7 +16,14 @@ pub fn Fault.signs_for(self, question: Question) -> List<Sign> {
   question.signs().filter(sign => @signs.has(sign))
 }
 
-pub fn faults_of(part: Part) -> List<Fault> { known_faults.filter(fault => fault.part == part) }
+pub fn faults_of(part: Part) -> List<Fault> {
+  claim not result.is_empty()
+  claim every fault: Fault {
+    result.has(fault) == (known_faults.has(fault) and fault.part == part)
+  }
+
+  known_faults.filter(fault => fault.part == part)
+}
 
 pub const known_faults: List<Fault> = [
   Fault {

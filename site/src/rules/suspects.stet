@@ -1,5 +1,5 @@
 // Which faults the answers leave under suspicion, and why a part has been ruled out.
-import ./faults { Fault }
+import ./faults { Fault, faults_of, known_faults }
 import ./machine { Part }
 import ./questions { Answer, Reading }
 
@@ -46,6 +46,13 @@ pub fn dismissal(faults: [Fault], answers: [Answer]) -> Dismissal? {
       and every fault in found.last_faults { faults.has(fault) and not fits(fault, found.answer) }
   }
 
+  // They're all of the faults that had lasted until that answer.
+  claim if result is some(found) {
+    any at in 0..answers.size {
+      answers[at] == found.answer and found.last_faults == remaining(faults, answers[..at])
+    }
+  }
+
   for at, answer in answers {
     last_faults = remaining(faults, answers[..at])
     if not last_faults.is_empty() and not last_faults.any(fault => fits(fault, answer)) {
@@ -54,6 +61,19 @@ pub fn dismissal(faults: [Fault], answers: [Answer]) -> Dismissal? {
   }
 
   none
+}
+
+// A reason is worked out from one part's faults, and the suspects from all of them. They agree.
+pub proof fn a_part_has_a_reason_just_when_it_is_out(answers: [Answer], part: Part) {
+  claim (dismissal(faults_of(part), answers) is none)
+    == parts_of(remaining(known_faults, answers)).has(part)
+
+  spec left = remaining(faults_of(part), answers)
+  prove if left.first() is some(fault) {
+    fault.part == part and remaining(known_faults, answers).has(fault)
+  }
+
+  prove every fault in remaining(known_faults, answers) { fault.part != part or left.has(fault) }
 }
 
 pub proof fn cant_tell_eliminates_nothing(faults: [Fault], answers: [Answer], at: Size) {

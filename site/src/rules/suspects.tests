@@ -1,4 +1,3 @@
-import ./faults { faults_of, known_faults }
 import ./questions { Question }
 
 fn parts_after(answers: [Answer]) -> List<Part> { parts_of(remaining(known_faults, answers)) }
