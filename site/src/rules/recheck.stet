@@ -110,6 +110,15 @@ pub data Miscount { gaps: Gaps, parts: List<Part> }
 // A faint mark is easily missed, and marks are easily counted in place of the gaps between them.
 // These are the nearby counts of gaps for which the distance would fit.
 pub fn miscounts(reading: Reading, faults: [Fault]) -> List<Miscount> {
+  claim every hint in result { hint.gaps != reading.gaps and not hint.parts.is_empty() }
+  claim every hint in result {
+    every part: Part {
+      hint.parts.has(part) == any fault in faults {
+        fault.part == part and is_true_of(fault, :measured(Reading { ..reading, gaps: hint.gaps }))
+      }
+    }
+  }
+
   var found = List<Miscount>()
   for count in Set.of([reading.gaps - 1, reading.gaps + 1, reading.gaps * 2]) {
     gaps = Gaps.of(count) else continue

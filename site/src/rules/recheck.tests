@@ -53,3 +53,8 @@ test "counting five marks as five gaps suggests four" {
   found = miscounts(Reading { distance_mm: 7_540, gaps: 5 }, known_faults)
   expect found == [Miscount { gaps: 4, parts: [:calender_roll] }]
 }
+
+test "one faint mark in five suggests one more gap" {
+  found = miscounts(Reading { distance_mm: 7_540, gaps: 3 }, known_faults)
+  expect found == [Miscount { gaps: 4, parts: [:calender_roll] }]
+}
