@@ -46,3 +46,30 @@ test "counting the marks in place of the gaps is pointed out" {
   expect open_tab("/?answers=7540-20-5").texts(css(".miscount"))
     == ["Did you count marks, not gaps? As 4 gaps, that distance fits the calender roll."]
 }
+
+test "every recheck is shown and marked, and the gauge goes with the spacing alone" {
+  // The bottom size roll is 2,513 mm round and marks the underside, but leaves it glazed.
+  tab = open_tab("/?answers=repeats.2513-20-1.underside.rough")
+  expect tab.texts(css(".checks h3")) == ["Surface: Rough", "Spacing: 2,513 ± 20 mm"]
+  expect tab.texts(css(".answers .doubted b")) == ["2,513 ± 20 mm", "Rough"]
+  expect tab.count(css(".gauge")) == 1 and tab.count(css(".checks > li:last-child .gauge")) == 1
+}
+
+test "three answers are all offered when any two of them agree" {
+  tab = open_tab("/?answers=unbroken.glazed.wanders")
+  expect tab.texts(css(".checks h3")).sorted()
+    == ["Position: Wanders", "Rhythm: Unbroken", "Surface: Glazed"]
+}
+
+test "a recheck of two answers says what would fit without both" {
+  // Eleven parts can leave an unbroken mark, and nine a hole.
+  expect open_tab("/?answers=unbroken.hole.9000-20-1").texts(css(".revived"))
+    == ["Without these answers, 9 parts would fit.", "Without these answers, 11 parts would fit."]
+}
+
+test "a miscount isn't suggested for a part that the other answers rule out" {
+  // As two gaps this would be the calender roll, which doesn't leave a rough mark.
+  tab = open_tab("/?answers=rough.3770-20-1")
+  expect tab.texts(css(".checks h3")) == ["Spacing: 3,770 ± 20 mm"]
+  expect tab.count(css(".miscount")) == 0
+}

@@ -58,6 +58,14 @@ test "sizes too close to be asked about are still offered, and three gaps separa
   expect heading(tab) == "It’s probably the suction roll"
 }
 
+test "a tie of four parts lists every one of their faults" {
+  tab = open_tab("/?answers=glazed.repeats.unsure-spacing.unsure-shape.unsure-face.unsure-light")
+  expect heading(tab) == "4 parts are tied"
+  expect tab.texts(css(".checks b"))
+    == ["Top size roll", "Bottom size roll", "Calender roll", "King roll"]
+  expect tab.texts(css(".more button")) == ["Spacing", "Shape", "Face", "Backlight"]
+}
+
 test "a tie that nothing can break says so" {
   tab = open_tab("/?answers=scattered.rough.both")
   expect tab.texts(css(".checks b")) == ["Granite roll", "Smooth roll"]
