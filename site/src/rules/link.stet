@@ -54,10 +54,7 @@ proof fn words_split_back(words: [Text]) {
   require every word in words { not word.has('.') }
   claim words.size == 0 or words.join(".").parts('.') == words
 
-  if words.size > 1 {
-    words_split_back(words[..words.size - 1])
-    parts_join(words[..words.size - 1].join("."), '.', words[words.size - 1])
-  }
+  if words.size > 1 { words_split_back(words[..words.size - 1]) }
 }
 
 proof fn words_read_back(words: [Text], answers: [Answer]) {

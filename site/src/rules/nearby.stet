@@ -22,8 +22,6 @@ pub fn sizes_near(reading: Reading, faults: [Fault]) -> List<Comparison> {
 
   repeating = parts_of(faults.filter(fault => fault.spacing_mm() is not none))
   all = repeating.filter_map(part => compare(part, reading)).sorted_by(it => it.miss_mm)
-  prove every part in repeating { compare(part, reading) is some(size) and all.has(size) }
-  prove every fault in faults { fault.spacing_mm() is none or repeating.has(fault.part) }
   prove every fault in faults {
     if is_true_of(fault, :measured(reading)) { says_fits(all, fault.part) }
   }

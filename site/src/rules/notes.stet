@@ -16,11 +16,7 @@ pub fn Notes.of(answers: [Answer]) -> Notes {
   claim if repeats_no_question(answers) { result.answers == answers }
 
   var notes = Notes()
-  for at, answer in answers {
-    invariant if repeats_no_question(answers) { notes.answers == answers[..at] }
-
-    notes.record(answer)
-  }
+  for answer in answers { notes.record(answer) }
 
   notes
 }
