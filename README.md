@@ -11,24 +11,38 @@ It's a page with no server, written in Stet. Stet's pages are experimental, and 
     stet prove          # proves the claims
     stet release        # writes the site to site/dist
 
+## An open question
+
+Should the key ask for the spacing when all of the remaining sizes are within 20 mm of each other, as the couch roll's 3,142 and the suction roll's 3,157 are? Today it doesn't, since it scores that question by an exact reading over one gap, at ±20 mm. A closer reading could still separate them, so it reports a tie and offers Spacing to break it.
+
 ## The rules, and what's proved
 
-A suspect is one fault on one part. These are proved for any faults and any answers, in site/src/rules.
+A suspect is one fault on one part. These are proved in site/src/rules, for any answers, and for any faults unless they say "on this machine".
 
 - **A part stays in just as long as one of its faults fits every answer.** So true answers never rule out the part at fault, provided that the fault is one that the key knows.
 - **"Can't tell" never eliminates anything,** even when it replaces an earlier answer.
 - **Sizes within the tolerance stay tied.** A measurement keeps every repeating suspect that's within its tolerance, however much closer another is, and no other suspect.
-- **A part that's ruled out has a reason:** an answer that was really given, and faults of that part which don't fit it. That these were its last faults, and the wording, are only tested.
-- **The next question is an unanswered one with the best split,** and the key stops only when every unanswered question scores nothing. The score is the number of suspects that a question rules out on average. Working it out is only tested.
-- **When nothing fits, there's something to recheck.** Each set of answers that's offered would let a fault fit if it were withdrawn, and no smaller set would. Their order, and the hints about miscounted gaps, are only tested.
-- **A question has at most one answer,** and changing or withdrawing it loses no other.
+- **While a measurement is typed, the gauge says "Fits" of just the parts that it would keep,** even when it replaces an earlier one. Each distance over or under is right. Which other sizes it shows, and their order, are only tested.
+- **On this machine, a part has a reason just when it's ruled out.** The reason is an answer that was really given, with all of the part's faults that had lasted until then, none of which fits it.
+- **The next question is an unanswered one with the best split.** A true answer to it could rule a suspect out, and the key stops just when no such question is left. For the spacing, only an exact reading over one gap at ±20 mm counts here. That the score is the number of suspects ruled out on average is only tested.
+- **A tie hides no question that could break it.** Once the key has stopped, if any answer at all is true of one suspect and not of another, its question is offered, unless a sign has already been given for it. That includes a measurement to the millimeter. Each question that's offered could rule out a suspect, though not always a whole part.
+- **When nothing fits, every smallest recheck is offered, once.** Each set of answers that's offered would let a fault fit if it were withdrawn, and no smaller set would. So if the key knows the fault and just one answer is wrong, that answer is offered. If several are wrong, the sets may miss them. Their order is only tested.
+- **A recheck lets back in just the faults that fit the other answers,** and a hint about miscounted gaps names just the parts that its count would fit. Which counts get a hint is only tested.
+- **A question has at most one answer,** and changing or withdrawing it leaves the others in their order.
+- **The text that's written for the address reads back as the same answers, in order.** It has nothing that needs escaping, and no text makes the reader panic. Putting it in the address and getting it out again are only tested.
+
+The proofs stop at the edge of site/src/rules. They're about calls that return, so they take it that there's memory enough, and that the score doesn't overflow, which would take hundreds of millions of faults.
 
 ## What's only tested
 
-- All that the page draws and says, and its controls.
-- On this machine, every mix of true answers and "can't tell" ends with the culprit among the suspects, and every fault can be singled out. Both use an exact reading at ±20 mm.
-- A link reads back as the answers that it was written from.
+- All that the page draws and says, and its controls. That includes giving each rule the right faults and answers, and showing all of its result.
+- On this machine, every mix of true answers and "can't tell" ends with the culprit among the suspects. That's walked with nine ways of measuring: exact or at either edge of the tolerance, over 1 to 20 gaps, and from ±0 to ±9,999 mm.
+- Every fault can be singled out, by each of the seven of those that are good to 20 mm a gap.
+- The score agrees with a plain sum of chances, on generated sets of suspects.
+- Every sign, every "can't tell", and the smallest and largest readings come back from the address.
 - The drawing's scale, and that each practice strip can be solved.
+
+The ranges of a distance, a tolerance and a count of gaps are checked at run time, as they're typed or read from a link.
 
 Nothing checks the faults against a real mill.
 
@@ -37,7 +51,7 @@ Nothing checks the faults against a real mill.
 - The sheet doesn't stretch, so a spacing equals its part's size exactly.
 - Distances are whole millimeters. The tolerance includes both of its ends, and is on the whole distance, so measuring across several gaps is more precise.
 - In choosing a question, each remaining fault is equally likely, and the tape is taken to be good to 20 mm.
-- The key stops as soon as no question helps. The others can still be answered, to confirm the result.
+- Once the key has stopped, the other questions can still be answered, to confirm the result.
 - If either a sign or a measurement could be the wrong answer, the sign is offered first, since a wrong measurement seldom lands on a real size.
 - An answer in a link that can't be read is left out.
 
