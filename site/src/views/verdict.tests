@@ -46,6 +46,15 @@ test "the closer size doesn't win a tie, but a closer measurement does" {
   expect heading(tab) == "It’s probably the smooth roll"
 }
 
+test "two close sizes aren't called tied before they've been measured" {
+  // The couch roll is 3,142 mm round and the suction roll 3,157.
+  tab = open_tab("/?answers=repeats.underside.plain.dark.steady.unsure-shape")
+  expect heading(tab) == "How far apart are the marks?"
+  tab.type("Distance, mm", "3130")
+  tab.click("Use this measurement")
+  expect heading(tab) == "It’s probably the couch roll"
+}
+
 test "sizes too close to be asked about are still offered, and three gaps separate them" {
   // The rolls are 3,142 and 3,157 mm round.
   tab = open_tab("/?answers=repeats.underside.plain.dark.steady.unsure-shape")
