@@ -42,24 +42,11 @@ pub spec fn separates(answer: Answer, suspects: [Fault]) -> Bool {
     and any lost in suspects { not is_true_of(lost, answer) }
 }
 
-// Whether a true answer to the question could rule a suspect out. The tape is taken to be good to
-// 20 mm, so sizes that are closer than that are left to `tiebreakers`.
+// Whether a true answer to the question could rule a suspect out.
 pub spec fn is_worth_asking(question: Question, suspects: [Fault]) -> Bool {
-  if question == :spacing {
-    any culprit in suspects {
-      any other in suspects { is_clear_of(culprit, other) }
-    }
-  } else {
-    any sign: Sign {
-      sign.question == question and separates(:saw(sign), suspects)
-    }
+  any answer: Answer {
+    answer.question() == question and separates(answer, suspects)
   }
-}
-
-spec fn is_clear_of(culprit: Fault, other: Fault) -> Bool {
-  spacing_mm = culprit.spacing_mm() else return false
-  other_mm = other.spacing_mm() else return true
-  (Int(spacing_mm) - other_mm).abs() > 20
 }
 
 // How well a question splits the suspects. Each is taken to be the culprit in turn, and the
