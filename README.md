@@ -11,10 +11,6 @@ It's a page with no server, written in Stet. Stet's pages are experimental, and 
     stet prove          # proves the claims
     stet release        # writes the site to site/dist
 
-## An open question
-
-Should the key ask for the spacing when all of the remaining sizes are within 20 mm of each other, as the couch roll's 3,142 and the suction roll's 3,157 are? Today it doesn't, since it scores that question by an exact reading over one gap, at ±20 mm. A closer reading could still separate them, so it reports a tie and offers Spacing to break it.
-
 ## The rules, and what's proved
 
 A suspect is one fault on one part. These are proved in site/src/rules, for any answers, and for any faults unless they say "on this machine".
@@ -24,7 +20,7 @@ A suspect is one fault on one part. These are proved in site/src/rules, for any 
 - **Sizes within the tolerance stay tied.** A measurement keeps every repeating suspect that's within its tolerance, however much closer another is, and no other suspect.
 - **While a measurement is typed, the gauge says "Fits" of just the parts that it would keep,** even when it replaces an earlier one. Each distance over or under is right. Which other sizes it shows, and their order, are only tested.
 - **On this machine, a part has a reason just when it's ruled out.** The reason is an answer that was really given, with all of the part's faults that had lasted until then, none of which fits it.
-- **The next question is an unanswered one with the best split.** A true answer to it could rule a suspect out, and the key stops just when no such question is left. For the spacing, only an exact reading over one gap at ±20 mm counts here. That the score is the number of suspects ruled out on average is only tested.
+- **The next question is an unanswered one with the best split.** A true answer to it could rule a suspect out, and the key stops just when no such question is left. That the score is the number of suspects ruled out on average is only tested.
 - **A tie hides no question that could break it.** Once the key has stopped, if any answer at all is true of one suspect and not of another, its question is offered, unless a sign has already been given for it. That includes a measurement to the millimeter. Each question that's offered could rule out a suspect, though not always a whole part.
 - **When nothing fits, every smallest recheck is offered, once.** Each set of answers that's offered would let a fault fit if it were withdrawn, and no smaller set would. So if the key knows the fault and just one answer is wrong, that answer is offered. If several are wrong, the sets may miss them. Their order is only tested.
 - **A recheck lets back in just the faults that fit the other answers,** and a hint about miscounted gaps names just the parts that its count would fit. Which counts get a hint is only tested.
@@ -50,7 +46,7 @@ Nothing checks the faults against a real mill.
 
 - The sheet doesn't stretch, so a spacing equals its part's size exactly.
 - Distances are whole millimeters. The tolerance includes both of its ends, and is on the whole distance, so measuring across several gaps is more precise.
-- In choosing a question, each remaining fault is equally likely, and the tape is taken to be good to 20 mm.
+- In choosing a question, each remaining fault is equally likely, and the tape is taken to read right, 20 mm short or 20 mm long, equally often.
 - Once the key has stopped, the other questions can still be answered, to confirm the result.
 - If either a sign or a measurement could be the wrong answer, the sign is offered first, since a wrong measurement seldom lands on a real size.
 - An answer in a link that can't be read is left out.

@@ -1,14 +1,15 @@
 // Which question to ask next.
 import ./faults { Fault }
 import ./notes { Notes }
-import ./questions { Answer, Distance, Question, Reading, Sign }
+import ./questions { Answer, Distance, Question, Reading, usual_tolerance_mm }
 import ./suspects { fits, is_true_of }
 
 // A fault gives one, two or three answers to a question, and this divides evenly among them.
 const shares = 6
 
-// The answers that someone could give if this were the fault. The tape is taken to be right, and
-// to have the usual tolerance. There's nothing to measure if the marks don't repeat.
+// The answers that someone could give if this were the fault. The tape has the usual tolerance, and
+// reads either right or as far off as that allows. There's nothing to measure if the marks don't
+// repeat.
 fn likely_answers(culprit: Fault, question: Question) -> List<Answer> {
   claim every answer: Answer {
     result.has(answer) == (answer.question() == question and is_likely(culprit, answer))
@@ -21,15 +22,20 @@ fn likely_answers(culprit: Fault, question: Question) -> List<Answer> {
   }
 
   spacing_mm = culprit.spacing_mm() else return []
-  distance_mm = Distance.of(spacing_mm) else return []
-  [:measured(Reading { distance_mm })]
+  [
+    usual_reading(spacing_mm - usual_tolerance_mm),
+    usual_reading(spacing_mm),
+    usual_reading(spacing_mm + usual_tolerance_mm),
+  ]
 }
+
+fn usual_reading(distance_mm: Distance) -> Answer { :measured(Reading { distance_mm }) }
 
 spec fn is_likely(culprit: Fault, answer: Answer) -> Bool {
   match answer {
     :saw(_) => is_true_of(culprit, answer)
     :measured(tape) => culprit.spacing_mm() is some(mm)
-      and tape.distance_mm == mm
+      and (tape.distance_mm - mm) is -20 | 0 | 20
       and tape.gaps == 1
       and tape.tolerance_mm == 20
     :cant_tell(_) => false
@@ -83,7 +89,7 @@ proof fn likely_answers_decide(question: Question, suspects: [Fault]) {
 
   prove every culprit in suspects {
     if culprit.spacing_mm() is some(mm) {
-      is_likely(culprit, :measured(Reading { distance_mm: mm }))
+      is_likely(culprit, usual_reading(mm - 20)) and is_likely(culprit, usual_reading(mm + 20))
     }
   }
 }
@@ -123,25 +129,14 @@ pub fn next_question(suspects: [Fault], notes: Notes) -> Question? {
 pub fn tiebreakers(suspects: [Fault], notes: Notes) -> List<Question> {
   claim every question: Question {
     result.has(question)
-      == ((notes.answers.has(:cant_tell(question)) and is_worth_asking(question, suspects))
-        or (question == :spacing and sizes_differ(suspects)))
+      == ((notes.answers.has(:cant_tell(question)) or question == :spacing)
+        and is_worth_asking(question, suspects))
   }
 
-  sizes = Set.of(suspects.filter_map(fault => fault.spacing_mm()))
   Question.all.filter(question => {
-    is_in_doubt = notes.answers.has(:cant_tell(question))
-    (is_in_doubt and split(question, suspects) > 0) or (question == :spacing and sizes.size > 1)
+    can_sharpen = notes.answers.has(:cant_tell(question)) or question == :spacing
+    can_sharpen and split(question, suspects) > 0
   })
-}
-
-spec fn sizes_differ(suspects: [Fault]) -> Bool {
-  any one in suspects {
-    any other in suspects {
-      one.spacing_mm() is some(one_mm)
-        and other.spacing_mm() is some(other_mm)
-        and one_mm != other_mm
-    }
-  }
 }
 
 // The harm to avoid is "No other question separates them" when one does. Once the key has stopped,
@@ -162,12 +157,5 @@ pub proof fn every_tiebreaker_can_help(suspects: [Fault], notes: Notes, question
   require tiebreakers(suspects, notes).has(question)
   claim any answer: Answer {
     answer.question() == question and separates(answer, suspects)
-  }
-
-  likely_answers_decide(question, suspects)
-  prove every culprit in suspects {
-    if culprit.spacing_mm() is some(mm) {
-      is_true_of(culprit, :measured(Reading { distance_mm: mm, tolerance_mm: 0 }))
-    }
   }
 }

@@ -34,7 +34,11 @@ fn chance_of_ruling_out(culprit: Fault, other: Fault, question: Question) -> F64
   if question == :spacing {
     if not culprit.signs.has(:repeats) { return 0.0 }
     apart_mm = (Int(culprit.part.turn_mm else 0) - Int(other.part.turn_mm else 0)).abs()
-    return if other.signs.has(:repeats) and apart_mm <= 20 { 0.0 } else { 1.0 }
+    if not other.signs.has(:repeats) or apart_mm > 40 { return 1.0 }
+
+    // Of a short, a right and a long reading, the one that errs away from the other size clears it
+    // first.
+    return if apart_mm > 20 { 2.0 / 3.0 } else if apart_mm > 0 { 1.0 / 3.0 } else { 0.0 }
   }
 
   signs = culprit.signs.filter(sign => sign.question == question)
@@ -116,7 +120,8 @@ fn trace_to_the_end(culprit: Fault, tapes: [Tape], notes: Notes) {
 
   // The key may only stop when nothing that's left to ask could separate the suspects.
   for question in Question.all.filter(open => notes.answer_to(open) is none) {
-    answers = suspects.flat_map(suspect => answers_about(suspect, question, Tape {}))
+    answers =
+      suspects.flat_map(suspect => answers_about(suspect, question, Tape { tolerance_mm: 0 }))
     expect remaining(suspects, answers) == suspects
   }
 

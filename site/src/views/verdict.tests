@@ -55,9 +55,8 @@ test "two close sizes aren't called tied before they've been measured" {
   expect heading(tab) == "It’s probably the couch roll"
 }
 
-test "sizes too close to be asked about are still offered, and three gaps separate them" {
-  // The rolls are 3,142 and 3,157 mm round.
-  tab = open_tab("/?answers=repeats.underside.plain.dark.steady.unsure-shape")
+test "sizes that one gap leaves tied are offered again, and three gaps separate them" {
+  tab = open_tab("/?answers=repeats.underside.plain.dark.steady.unsure-shape.3150-20-1")
   expect tab.texts(css(".checks b")) == ["Couch roll", "Suction roll"]
   expect tab.texts(css(".more button")) == ["Spacing", "Shape"]
   tab.click(css(".more button", text: "Spacing"))
