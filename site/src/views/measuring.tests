@@ -78,3 +78,13 @@ test "the gauge says so when no suspect repeats" {
   tab.type("Distance, mm", "2830")
   expect tab.is_visible("Nothing that fits your other answers leaves evenly spaced marks.")
 }
+
+test "measuring between marks that may be scattered doesn't clear the part that made them" {
+  // The strip has two dents from hairs that the bottom felt has shed. They happen to be about as
+  // far apart as the suction roll is round.
+  tab = open_tab("/?answers=unsure-rhythm.dent")
+  tab.type("Distance, mm", "3150")
+  tab.click("Use this measurement")
+  expect suspects_shown(tab)
+    == ["Bottom felt", "Calender roll", "Dandy roll", "Suction roll", "Top dryer felt"]
+}
