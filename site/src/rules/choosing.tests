@@ -98,10 +98,16 @@ fn answers_about(culprit: Fault, question: Question, tape: Tape) -> List<Answer>
     return culprit.signs.filter(sign => sign.question == question).map(sign => Answer.saw(sign))
   }
 
-  turn_mm = culprit.part.turn_mm else return []
-  if not culprit.signs.has(:repeats) { return [] }
-  distance_mm = Int(turn_mm) * tape.gaps + tape.error_mm
-  [:measured(Reading { distance_mm, tolerance_mm: tape.tolerance_mm, gaps: tape.gaps })]
+  gap_lengths(culprit).map(gap_mm => {
+    distance_mm = gap_mm * tape.gaps + tape.error_mm
+    Answer.measured(Reading { distance_mm, tolerance_mm: tape.tolerance_mm, gaps: tape.gaps })
+  })
+}
+
+// Scattered marks may miss every part's size, or land on one by chance.
+fn gap_lengths(culprit: Fault) -> List<Int> {
+  if culprit.signs.has(:scattered) { return [700, 3_150] }
+  if culprit.signs.has(:repeats) and culprit.part.turn_mm is some(mm) { [Int(mm)] } else { [] }
 }
 
 // Follows every path that true answers can take, and checks where each ends.

@@ -85,7 +85,7 @@ pub proof fn cant_tell_eliminates_nothing(faults: [Fault], answers: [Answer], at
 }
 
 // A measurement keeps every suspect that's within its tolerance, however much closer another is,
-// and keeps no other.
+// and otherwise only those whose marks are scattered.
 pub proof fn sizes_within_tolerance_stay_tied(faults: [Fault], answers: [Answer], at: Size) {
   claim if answers.get(at) is some(:measured(tape)) {
     every fault in remaining(faults, answers[..at]) {
@@ -110,8 +110,10 @@ pub spec fn is_true_of(culprit: Fault, answer: Answer) -> Bool {
   }
 }
 
-// Whether a tape that's off by no more than its tolerance could give this reading.
+// Whether a tape that's off by no more than its tolerance could give this reading. Scattered
+// marks can be any distance apart.
 spec fn could_read(fault: Fault, tape: Reading) -> Bool {
+  if fault.signs.has(:scattered) { return true }
   turn_mm = fault.part.turn_mm else return false
   error = tape.distance_mm - tape.gaps * turn_mm
   fault.signs.has(:repeats) and -tape.tolerance_mm <= error <= tape.tolerance_mm
