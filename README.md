@@ -17,8 +17,8 @@ A suspect is one fault on one part. These are proved in site/src/rules, for any 
 
 - **A part stays in just as long as one of its faults fits every answer.** So true answers never rule out the part at fault, provided that the fault is one that the key knows.
 - **"Can't tell" never eliminates anything,** even when it replaces an earlier answer.
-- **Sizes within the tolerance stay tied.** A measurement keeps every repeating suspect that's within its tolerance, however much closer another is, and no other suspect.
-- **While a measurement is typed, the gauge says "Fits" of just the parts that it would keep,** even when it replaces an earlier one. Each distance over or under is right. Which other sizes it shows, and their order, are only tested.
+- **Sizes within the tolerance stay tied.** A measurement keeps every repeating suspect that's within its tolerance, however much closer another is. It also keeps those whose marks are scattered, and no others.
+- **While a measurement is typed, the gauge accounts for just the parts that it would keep,** even when it replaces an earlier one. Each either "Fits" or may leave scattered marks. Each distance over or under is right. Which other sizes it shows, and their order, are only tested.
 - **On this machine, a part has a reason just when it's ruled out.** The reason is an answer that was really given, with all of the part's faults that had lasted until then, none of which fits it.
 - **The next question is an unanswered one with the best split.** A true answer to it could rule a suspect out, and the key stops just when no such question is left. That the score is the number of suspects ruled out on average is only tested.
 - **A tie hides no question that could break it.** Once the key has stopped, if any answer at all is true of one suspect and not of another, its question is offered, unless a sign has already been given for it. That includes a measurement to the millimeter. Each question that's offered could rule out a suspect, though not always a whole part.
@@ -45,10 +45,11 @@ Nothing checks the faults against a real mill.
 ## What the brief left open
 
 - The sheet doesn't stretch, so a spacing equals its part's size exactly.
+- Scattered marks can be any distance apart, so a measurement alone doesn't show that a mark repeats.
 - Distances are whole millimeters. The tolerance includes both of its ends, and is on the whole distance, so measuring across several gaps is more precise.
-- In choosing a question, each remaining fault is equally likely, and the tape is taken to read right, 20 mm short or 20 mm long, equally often.
+- In choosing a question, each remaining fault is equally likely, and the tape is taken to read right, 20 mm short or 20 mm long, equally often. Scattered marks are taken to miss every size.
 - Once the key has stopped, the other questions can still be answered, to confirm the result.
-- If either a sign or a measurement could be the wrong answer, the sign is offered first, since a wrong measurement seldom lands on a real size.
+- If either a sign or a measurement could be the wrong answer, the sign is offered first when that would bring back a part of the measured size, since a wrong measurement seldom lands on one. Otherwise the measurement is.
 - An answer in a link that can't be read is left out.
 
 ## The code

@@ -6,7 +6,9 @@ test "no screen is wider than a phone" {
   set_time_limit(120s)
   tab = open_tab("/")
   tab.resize(340, 700)
-  for answers in ["", "repeats", "3765-20-1", "4712-20-1.unsure-face", "5660-40-2&ask=spacing"] {
+  for answers in [
+    "", "repeats", "repeats.3765-20-1", "repeats.4712-20-1.unsure-face", "5660-40-2&ask=spacing",
+  ] {
     tab.visit("/?strip=1&answers={answers}")
     expect not tab.overflows_horizontally(css("html"))
   }

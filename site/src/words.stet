@@ -16,6 +16,12 @@ pub fn listed(items: [Text], conjunction: Str) -> Text {
 // The part's name, for the middle of a sentence.
 pub fn name(part: Part) -> Text { part.label.lower_ascii() }
 
+// A few parts are named, and more are only counted.
+pub fn named(group: [Part]) -> Text {
+  if group.size > 3 { return parts(group.size) }
+  listed(group.map(part => "the {name(part)}"), "and")
+}
+
 pub fn size_of(part: Part) -> Text {
   turn_mm = part.turn_mm else return "Doesn’t turn"
   "{millimeters(turn_mm)} {if part.is_loop() { "loop" } else { "round" }}"

@@ -7,9 +7,11 @@ import ./suspects { fits, is_true_of }
 // A fault gives one, two or three answers to a question, and this divides evenly among them.
 const shares = 6
 
+// Scattered marks seldom land on a part's size, so they're scored by a distance that fits none.
+const stray_distance_mm = 1
+
 // The answers that someone could give if this were the fault. The tape has the usual tolerance, and
-// reads either right or as far off as that allows. There's nothing to measure if the marks don't
-// repeat.
+// reads either right or as far off as that allows. An unbroken mark has nothing to measure.
 fn likely_answers(culprit: Fault, question: Question) -> List<Answer> {
   claim every answer: Answer {
     result.has(answer) == (answer.question() == question and is_likely(culprit, answer))
@@ -21,6 +23,7 @@ fn likely_answers(culprit: Fault, question: Question) -> List<Answer> {
     return culprit.signs_for(question).map(sign => Answer.saw(sign))
   }
 
+  if culprit.signs.has(:scattered) { return [usual_reading(stray_distance_mm)] }
   spacing_mm = culprit.spacing_mm() else return []
   [
     usual_reading(spacing_mm - usual_tolerance_mm),
@@ -34,12 +37,15 @@ fn usual_reading(distance_mm: Distance) -> Answer { :measured(Reading { distance
 spec fn is_likely(culprit: Fault, answer: Answer) -> Bool {
   match answer {
     :saw(_) => is_true_of(culprit, answer)
-    :measured(tape) => culprit.spacing_mm() is some(mm)
-      and (tape.distance_mm - mm) is -20 | 0 | 20
-      and tape.gaps == 1
-      and tape.tolerance_mm == 20
+    :measured(tape) =>
+      tape.gaps == 1 and tape.tolerance_mm == 20 and is_likely_distance(culprit, tape.distance_mm)
     :cant_tell(_) => false
   }
+}
+
+spec fn is_likely_distance(culprit: Fault, distance_mm: Int) -> Bool {
+  if culprit.signs.has(:scattered) { return distance_mm == stray_distance_mm }
+  culprit.spacing_mm() is some(mm) and (distance_mm - mm) is -20 | 0 | 20
 }
 
 // Whether the answer is true of one suspect, and would rule out another.
@@ -88,7 +94,9 @@ proof fn likely_answers_decide(question: Question, suspects: [Fault]) {
     == any culprit in suspects { would_rule_out(culprit, question, suspects) }
 
   prove every culprit in suspects {
-    if culprit.spacing_mm() is some(mm) {
+    if culprit.signs.has(:scattered) {
+      is_likely(culprit, usual_reading(stray_distance_mm))
+    } else if culprit.spacing_mm() is some(mm) {
       is_likely(culprit, usual_reading(mm - 20)) and is_likely(culprit, usual_reading(mm + 20))
     }
   }

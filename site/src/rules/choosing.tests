@@ -15,7 +15,7 @@ test "the key opens with whether the mark repeats, and then how far apart" {
 test "a split is what a question rules out on average" {
   // These are a hole and a dent from the dandy roll, the grooved roll's dent and the smooth roll's
   // hole. Either shape rules out two.
-  tied = remaining(known_faults, [:measured(Reading { distance_mm: 2_827 })])
+  tied = remaining(known_faults, [:saw(:repeats), :measured(Reading { distance_mm: 2_827 })])
   expect average_ruled_out(:shape, tied) == 2.0
 
   // They're pale, dark, even and pale, which rule out 2, 3, 3 and 2.
@@ -32,7 +32,8 @@ type FaultNumber = Int where 0 <= it < known_faults.size
 // The chance that the culprit's answer rules the other fault out, straight from their signs.
 fn chance_of_ruling_out(culprit: Fault, other: Fault, question: Question) -> F64 {
   if question == :spacing {
-    if not culprit.signs.has(:repeats) { return 0.0 }
+    if culprit.signs.has(:unbroken) or other.signs.has(:scattered) { return 0.0 }
+    if culprit.signs.has(:scattered) { return 1.0 }
     apart_mm = (Int(culprit.part.turn_mm else 0) - Int(other.part.turn_mm else 0)).abs()
     if not other.signs.has(:repeats) or apart_mm > 40 { return 1.0 }
 
@@ -64,8 +65,8 @@ test "a sign that a fault lists twice is no likelier for it" {
 
 test "twin rolls are asked about the face, which is all that separates them" {
   size_rolls = Answer.measured(Reading { distance_mm: 2_513 })
-  expect asked_after([size_rolls]) == Question.face
-  expect asked_after([size_rolls, :cant_tell(:face)]) is none
+  expect asked_after([:saw(:repeats), size_rolls]) == Question.face
+  expect asked_after([:saw(:repeats), size_rolls, :cant_tell(:face)]) is none
 }
 
 test "nobody is asked to measure marks that don't repeat" {

@@ -3,7 +3,7 @@ import ./faults { Fault }
 import ./machine { Part }
 import ./notes { Notes }
 import ./questions { Reading }
-import ./suspects { is_true_of, parts_of, remaining }
+import ./suspects { is_true_of, parts_of, remaining, repeats_within }
 
 pub data Comparison { key part: Part, miss_mm: Int, fits: Bool }
 
@@ -11,7 +11,7 @@ pub data Comparison { key part: Part, miss_mm: Int, fits: Bool }
 pub fn sizes_near(reading: Reading, faults: [Fault]) -> List<Comparison> {
   claim every part: Part {
     says_fits(result, part)
-      == any fault in faults { fault.part == part and is_true_of(fault, :measured(reading)) }
+      == any fault in faults { fault.part == part and repeats_within(fault, reading) }
   }
 
   claim every size in result {
@@ -23,7 +23,7 @@ pub fn sizes_near(reading: Reading, faults: [Fault]) -> List<Comparison> {
   repeating = parts_of(faults.filter(fault => fault.spacing_mm() is not none))
   all = repeating.filter_map(part => compare(part, reading)).sorted_by(it => it.miss_mm)
   prove every fault in faults {
-    if is_true_of(fault, :measured(reading)) { says_fits(all, fault.part) }
+    if repeats_within(fault, reading) { says_fits(all, fault.part) }
   }
 
   next_down = all.last_where(it => not it.fits and it.miss_mm < 0)?.miss_mm
@@ -40,9 +40,18 @@ spec fn says_fits(sizes: [Comparison], part: Part) -> Bool {
   any size in sizes { size.part == part and size.fits }
 }
 
+// The parts that stay whatever the tape reads, since their marks may be scattered.
+pub fn kept_at_any_distance(faults: [Fault]) -> List<Part> {
+  claim every part: Part {
+    result.has(part) == any fault in faults { fault.part == part and fault.signs.has(:scattered) }
+  }
+
+  parts_of(faults.filter(fault => fault.signs.has(:scattered)))
+}
+
 // While a reading is typed, the gauge compares it with the faults that fit the other answers. The
-// parts that it says fit are just those that stay when the reading is used, even in place of
-// another.
+// parts that it says fit, or would stay at any distance, are just those that stay when the reading
+// is used, even in place of another.
 pub proof fn the_gauge_names_what_stays(
   faults: [Fault],
   notes: Notes,
@@ -51,7 +60,8 @@ pub proof fn the_gauge_names_what_stays(
 ) {
   spec compared = remaining(faults, notes.after(:cant_tell(:spacing)).answers)
   spec kept = remaining(faults, notes.after(:measured(reading)).answers)
-  claim says_fits(sizes_near(reading, compared), part) == parts_of(kept).has(part)
+  claim parts_of(kept).has(part)
+    == (says_fits(sizes_near(reading, compared), part) or kept_at_any_distance(compared).has(part))
 
   prove every fault in kept {
     compared.has(fault) and is_true_of(fault, :measured(reading))

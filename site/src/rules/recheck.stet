@@ -2,7 +2,7 @@
 import ./faults { Fault }
 import ./machine { Part }
 import ./questions { Answer, Gaps, Reading }
-import ./suspects { fits, is_true_of, parts_of, remaining }
+import ./suspects { fits, is_true_of, parts_of, remaining, repeats_within, size_fits }
 
 fn clashes(fault: Fault, answers: [Answer]) -> List<Answer> {
   claim every answer in answers { result.has(answer) == not fits(fault, answer) }
@@ -41,14 +41,19 @@ pub fn doubts(faults: [Fault], answers: [Answer]) -> List<List<Answer>> {
     if doubted.size == fewest and not found.has(doubted) { found.push(doubted) }
   }
 
-  // A wrong measurement seldom lands on a real size by chance, so the eye is doubted before the
-  // tape. After that, an answer is likelier to be wrong the more faults it alone shuts out.
-  found.sorted_by(
-    doubted => (
-      doubted.any(answer => answer is :measured(_)),
-      -fit_without(doubted, faults, answers).size,
-    )
+  found.sorted_by(doubted => rank(doubted, faults, answers))
+}
+
+// A wrong measurement seldom lands on a real size by chance. So the eye is doubted before the tape
+// if that would bring back a part of the measured size, and otherwise after it. Beyond that, an
+// answer is likelier to be wrong the more faults it alone shuts out.
+fn rank(doubted: [Answer], faults: [Fault], answers: [Answer]) -> (Bool, Bool, Int) {
+  revived = fit_without(doubted, faults, answers)
+  matches_the_tape = answers.any(
+    answer => answer is :measured(reading) and revived.any(fault => size_fits(fault, reading))
   )
+  doubts_the_tape = doubted.any(answer => answer is :measured(_))
+  (not matches_the_tape, not doubts_the_tape, -revived.size)
 }
 
 // The faults that fit all of the answers but the doubted ones.
@@ -114,7 +119,7 @@ pub fn miscounts(reading: Reading, faults: [Fault]) -> List<Miscount> {
   claim every hint in result {
     every part: Part {
       hint.parts.has(part) == any fault in faults {
-        fault.part == part and is_true_of(fault, :measured(Reading { ..reading, gaps: hint.gaps }))
+        fault.part == part and repeats_within(fault, Reading { ..reading, gaps: hint.gaps })
       }
     }
   }
@@ -122,8 +127,7 @@ pub fn miscounts(reading: Reading, faults: [Fault]) -> List<Miscount> {
   var found = List<Miscount>()
   for count in Set.of([reading.gaps - 1, reading.gaps + 1, reading.gaps * 2]) {
     gaps = Gaps.of(count) else continue
-    recounted = Answer.measured(Reading { ..reading, gaps })
-    parts = parts_of(faults.filter(fault => fits(fault, recounted)))
+    parts = parts_of(faults.filter(fault => size_fits(fault, Reading { ..reading, gaps })))
     if not parts.is_empty() { found.push(Miscount { gaps, parts }) }
   }
 

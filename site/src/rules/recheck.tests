@@ -4,15 +4,17 @@ import ./questions { Sign }
 
 fn measured(distance_mm: u16) -> Answer { :measured(Reading { distance_mm }) }
 
-test "a spacing that matches no part is the one to recheck, even if it came first" {
+test "a spacing that matches no part is the first to recheck, and then the rhythm" {
   answers = [measured(9_000), Answer.saw(:repeats), Answer.saw(:dent)]
-  expect doubts(known_faults, answers) == [[measured(9_000)]]
+  expect doubts(known_faults, answers) == [[measured(9_000)], [Answer.saw(:repeats)]]
 }
 
-test "when either of two answers could be wrong, the eye is doubted before the tape" {
-  // The size rolls are 2,513 mm round, and only make streaks.
+test "when the spacing matches a part, the eye is doubted before the tape" {
+  // The size rolls are 2,513 mm round, and only make streaks. Scattered holes would leave the match
+  // to chance, so the rhythm comes last.
   answers = [Answer.saw(:repeats), measured(2_513), Answer.saw(:hole)]
-  expect doubts(known_faults, answers) == [[Answer.saw(:hole)], [measured(2_513)]]
+  expect doubts(known_faults, answers)
+    == [[Answer.saw(:hole)], [measured(2_513)], [Answer.saw(:repeats)]]
 
   revived = fit_without([:saw(:hole)], known_faults, answers)
   expect parts_of(revived) == [:top_size_roll, :bottom_size_roll]
@@ -25,9 +27,10 @@ test "the answer that shuts out more faults is doubted first" {
 }
 
 test "two answers are doubted together when neither would do alone" {
-  (unbroken, hole) = (Answer.saw(:unbroken), Answer.saw(:hole))
-  expect doubts(known_faults, [unbroken, hole, measured(9_000)])
-    == [[unbroken, measured(9_000)], [hole, measured(9_000)]]
+  (unbroken, hole, steady) = (Answer.saw(:unbroken), Answer.saw(:hole), Answer.saw(:steady))
+  tape = measured(9_000)
+  expect doubts(known_faults, [unbroken, hole, tape, steady])
+    == [[hole, tape], [unbroken, tape], [unbroken, steady], [unbroken, hole]]
 }
 
 test "a lone wrong sign is offered, and withdrawing it brings the culprit back" {

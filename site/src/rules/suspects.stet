@@ -8,9 +8,14 @@ pub fn fits(fault: Fault, answer: Answer) -> Bool {
 
   match answer {
     :saw(sign) => fault.signs.has(sign)
-    :measured(reading) => fault.spacing_mm() is some(spacing) and reading.allows(spacing)
+    :measured(reading) => fault.signs.has(:scattered) or size_fits(fault, reading)
     :cant_tell(_) => true
   }
+}
+
+// Whether the fault repeats at a spacing that the reading allows.
+pub fn size_fits(fault: Fault, reading: Reading) -> Bool {
+  fault.spacing_mm() is some(spacing) and reading.allows(spacing)
 }
 
 // The faults that fit every answer. They keep their order, since a closer fit isn't a better one.
@@ -113,7 +118,10 @@ pub spec fn is_true_of(culprit: Fault, answer: Answer) -> Bool {
 // Whether a tape that's off by no more than its tolerance could give this reading. Scattered
 // marks can be any distance apart.
 spec fn could_read(fault: Fault, tape: Reading) -> Bool {
-  if fault.signs.has(:scattered) { return true }
+  fault.signs.has(:scattered) or repeats_within(fault, tape)
+}
+
+pub spec fn repeats_within(fault: Fault, tape: Reading) -> Bool {
   turn_mm = fault.part.turn_mm else return false
   error = tape.distance_mm - tape.gaps * turn_mm
   fault.signs.has(:repeats) and -tape.tolerance_mm <= error <= tape.tolerance_mm

@@ -12,14 +12,15 @@ test "someone who can't tell anything is left with every fault" {
 }
 
 test "an exact match stays tied with the other sizes in its tolerance" {
-  expect parts_after([measured(2_827, 20)]) == [:dandy_roll, :grooved_roll, :smooth_roll]
-  expect parts_after([measured(2_827, 15)]) == [:dandy_roll, :grooved_roll]
-  expect parts_after([measured(2_827, 14)]) == [:dandy_roll]
+  expect parts_after([:saw(:repeats), measured(2_827, 20)])
+    == [:dandy_roll, :grooved_roll, :smooth_roll]
+  expect parts_after([:saw(:repeats), measured(2_827, 15)]) == [:dandy_roll, :grooved_roll]
+  expect parts_after([:saw(:repeats), measured(2_827, 14)]) == [:dandy_roll]
 }
 
 test "twin rolls are tied at any tolerance, until the face separates them" {
-  expect parts_after([measured(2_513, 0)]) == [:top_size_roll, :bottom_size_roll]
-  expect parts_after([measured(2_513, 0), :saw(:underside)]) == [:bottom_size_roll]
+  expect parts_after([:saw(:repeats), measured(2_513, 0)]) == [:top_size_roll, :bottom_size_roll]
+  expect parts_after([:saw(:repeats), measured(2_513, 0), :saw(:underside)]) == [:bottom_size_roll]
 }
 
 test "one fault has to fit all of the answers" {

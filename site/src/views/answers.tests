@@ -13,7 +13,7 @@ test "each answer is listed beside its question" {
 }
 
 test "changing an answer brings back the parts that it had ruled out" {
-  tab = open_tab("/?answers=top.2513-20-1")
+  tab = open_tab("/?answers=repeats.top.2513-20-1")
   expect suspects_shown(tab) == ["Top size roll"]
   tab.click("Face: The top")
   expect tab.texts(css(".choice small")) == ["Leaves 1 part", "Leaves 1 part", "Nothing would fit"]

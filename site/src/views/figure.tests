@@ -28,14 +28,18 @@ test "each kind of answer has its reason" {
     ("glazed", "Surface would be rough or unchanged"),
     ("even", "Backlit, would be paler or darker"),
     ("repeats.wanders", "Would hold one line"),
-    ("scattered.2827-20-1", "Wouldn’t repeat"),
-    ("5000-20-2", "Too big: 2,827 mm round"),
+    ("repeats.5000-20-2", "Too big: 2,827 mm round"),
   )
   expect open_tab("/?answers={answers}").texts(css("#label-dandy_roll span")) == [reason]
 }
 
+test "a measurement rules out an unbroken mark, and says why" {
+  tab = open_tab("/?answers=streak.14360-20-1")
+  expect tab.texts(css("#label-wire span")) == ["Wouldn’t repeat"]
+}
+
 test "the last suspect prints marks at its own spacing, from where it touches the sheet" {
-  tab = open_tab("/?answers=1885-20-1")
+  tab = open_tab("/?answers=repeats.1885-20-1")
   expect tab.texts(css("figcaption p"))
     == ["A flaw on the calender roll prints once a turn, so its marks are 1,885 mm apart."]
 
@@ -51,7 +55,7 @@ test "a suspect's trail has the rhythm that it's suspected of" {
 }
 
 test "no tied part is singled out until it's pointed at" {
-  tab = open_tab("/?answers=4712-20-1")
+  tab = open_tab("/?answers=repeats.4712-20-1")
   expect tab.count(css(".trail")) == 0
   tab.hover(css("#label-wire"))
   expect tab.has_text(css("figcaption"), "14,360 mm apart") and tab.count(css(".trail")) == 1

@@ -1,11 +1,12 @@
 // Parts' sizes, plotted against the tolerance of a measurement.
 import ../rules/faults { Fault }
-import ../rules/nearby { Comparison, sizes_near }
+import ../rules/nearby { Comparison, kept_at_any_distance, sizes_near }
 import ../rules/questions { Reading }
 import ../words
 
 pub view Gauge(reading: Reading, faults: [Fault]) {
   sizes = sizes_near(reading, faults)
+  kept_anyway = kept_at_any_distance(faults)
 
   <div class="gauge">
     <p class="aside">
@@ -20,6 +21,11 @@ pub view Gauge(reading: Reading, faults: [Fault]) {
         <Row size={size} tolerance_mm={reading.tolerance_mm}/>
       }
     </ul>
+    if not kept_anyway.is_empty() {
+      <p class="aside kept-anyway">
+        "Scattered marks can be any distance apart, so {words.named(kept_anyway)} would stay anyway."
+      </p>
+    }
   </div>
 }
 

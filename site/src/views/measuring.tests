@@ -17,14 +17,14 @@ test "the gauge shows what fits as the distance is typed, and the drawing then a
   expect tab.attribute(css(".gauge li:nth-child(3) circle"), "cx") == "-30.0"
   band_width = tab.attribute(css(".gauge li:nth-child(3) rect"), "width")?.to_float() else 0.0
   expect band_width.is_near(200.0 / 3.0, 0.01)
-  expect suspects_shown(tab).size == 19
+  expect suspects_shown(tab).size == 19 and tab.count(css(".kept-anyway")) == 0
   tab.click("Use this measurement")
   expect suspects_shown(tab) == ["Dandy roll", "Grooved roll", "Smooth roll"]
 }
 
 test "the gauge heeds the other answers, but not the measurement that's being replaced" {
   // The smooth roll is within the tolerance too, but leaves no dent.
-  tab = open_tab("/?answers=dent.9500-20-1&ask=spacing")
+  tab = open_tab("/?answers=repeats.dent.9500-20-1&ask=spacing")
   tab.type("Distance, mm", "2832")
   expect tab.texts(css(".gauge .fits b")) == ["Grooved roll", "Dandy roll"]
   tab.click("Use this measurement")
@@ -84,6 +84,9 @@ test "measuring between marks that may be scattered doesn't clear the part that 
   // far apart as the suction roll is round.
   tab = open_tab("/?answers=unsure-rhythm.dent")
   tab.type("Distance, mm", "3150")
+  expect tab.texts(css(".gauge .fits b")) == ["Suction roll"]
+  expect tab.texts(css(".kept-anyway"))
+    == ["Scattered marks can be any distance apart, so 4 parts would stay anyway."]
   tab.click("Use this measurement")
   expect suspects_shown(tab)
     == ["Bottom felt", "Calender roll", "Dandy roll", "Suction roll", "Top dryer felt"]

@@ -1,7 +1,6 @@
 // What to recheck when no fault fits the answers.
 import ../inquiry
 import ../rules/faults { Fault, known_faults }
-import ../rules/machine { Part }
 import ../rules/questions { Answer, Reading }
 import ../rules/recheck
 import ../rules/suspects { parts_of }
@@ -32,7 +31,7 @@ view Doubt(doubted: [Answer], is_first: Bool) {
     }
     <p class="revived">
       "Without {if doubted.size == 1 { "this answer" } else { "these answers" }}, "
-      "{named(parts_of(revived))} would fit."
+      "{words.named(parts_of(revived))} would fit."
     </p>
     if inquiry.notes.reading() is some(reading) and doubted.has(:measured(reading)) {
       <TapeHints reading={reading} faults={revived}/>
@@ -55,14 +54,8 @@ view TapeHints(reading: Reading, faults: [Fault]) {
       } else {
         "Did you count marks, not gaps? "
       }
-      "As {miscount.gaps.with_noun("gap", "gaps")}, that distance fits {named(miscount.parts)}."
+      "As {miscount.gaps.with_noun("gap", "gaps")}, that distance fits {words.named(miscount.parts)}."
     </p>
   }
   <Gauge reading={reading} faults={faults}/>
-}
-
-// A few parts are named, and more are only counted.
-fn named(parts: [Part]) -> Text {
-  if parts.size > 3 { return words.parts(parts.size) }
-  words.listed(parts.map(part => "the {words.name(part)}"), "and")
 }

@@ -8,8 +8,8 @@ test "a doubled spacing fits nothing, and is mended by counting the missed mark"
   tab.type("Distance, mm", "3770")
   tab.click("Use this measurement")
   expect heading(tab) == "Nothing on this machine fits" and suspects_shown(tab).is_empty()
-  expect tab.texts(css(".checks h3")) == ["Spacing: 3,770 ± 20 mm"]
-  expect tab.texts(css(".answers .doubted b")) == ["3,770 ± 20 mm"]
+  expect tab.texts(css(".checks h3")) == ["Spacing: 3,770 ± 20 mm", "Rhythm: Evenly spaced"]
+  expect tab.texts(css(".answers .doubted b")) == ["Evenly spaced", "3,770 ± 20 mm"]
   expect tab.texts(css(".miscount"))
     == ["Did you miss a faint mark? As 2 gaps, that distance fits the calender roll."]
   expect tab.texts(css(".gauge span")) == ["314 mm under", "942 mm over", "942 mm over"]
@@ -21,12 +21,14 @@ test "a doubled spacing fits nothing, and is mended by counting the missed mark"
   expect tab.count(css(".answers .doubted")) == 0
 }
 
-test "two answers that disagree are both offered, with what each one shuts out" {
+test "answers that disagree are all offered, with what each one shuts out" {
   tab = open_tab("/?answers=repeats.hole.unsure-face.2513-20-1")
-  expect tab.texts(css(".checks h3")) == ["Shape: A hole", "Spacing: 2,513 ± 20 mm"]
+  expect tab.texts(css(".checks h3"))
+    == ["Shape: A hole", "Spacing: 2,513 ± 20 mm", "Rhythm: Evenly spaced"]
   expect tab.texts(css(".revived")) == [
     "Without this answer, the top size roll and the bottom size roll would fit.",
     "Without this answer, 8 parts would fit.",
+    "Without this answer, 5 parts would fit.",
   ]
   tab.click("Recheck the shape")
   tab.click("Can’t tell")
@@ -34,25 +36,26 @@ test "two answers that disagree are both offered, with what each one shuts out" 
 }
 
 test "when two answers are wrong, mending one leads on to the other" {
-  tab = open_tab("/?answers=unbroken.hole.9000-20-1")
-  expect tab.texts(css(".checks > li:first-child h3"))
+  tab = open_tab("/?answers=unbroken.hole.9000-20-1.steady")
+  expect tab.texts(css(".checks > li:nth-child(2) h3"))
     == ["Rhythm: Unbroken", "Spacing: 9,000 ± 20 mm"]
-  tab.click("Recheck the rhythm")
+  tab.click(css(".checks > li:nth-child(2) button", text: "Recheck the rhythm"))
   tab.click("Evenly spaced")
   expect tab.texts(css(".checks h3")) == ["Spacing: 9,000 ± 20 mm"]
 }
 
 test "counting the marks in place of the gaps is pointed out" {
-  expect open_tab("/?answers=7540-20-5").texts(css(".miscount"))
+  expect open_tab("/?answers=repeats.7540-20-5").texts(css(".miscount"))
     == ["Did you count marks, not gaps? As 4 gaps, that distance fits the calender roll."]
 }
 
 test "every recheck is shown and marked, and the gauge goes with the spacing alone" {
   // The bottom size roll is 2,513 mm round and marks the underside, but leaves it glazed.
   tab = open_tab("/?answers=repeats.2513-20-1.underside.rough")
-  expect tab.texts(css(".checks h3")) == ["Surface: Rough", "Spacing: 2,513 ± 20 mm"]
-  expect tab.texts(css(".answers .doubted b")) == ["2,513 ± 20 mm", "Rough"]
-  expect tab.count(css(".gauge")) == 1 and tab.count(css(".checks > li:last-child .gauge")) == 1
+  expect tab.texts(css(".checks h3"))
+    == ["Surface: Rough", "Spacing: 2,513 ± 20 mm", "Rhythm: Evenly spaced"]
+  expect tab.texts(css(".answers .doubted b")) == ["Evenly spaced", "2,513 ± 20 mm", "Rough"]
+  expect tab.count(css(".gauge")) == 1 and tab.count(css(".checks > li:nth-child(2) .gauge")) == 1
 }
 
 test "three answers are all offered when any two of them agree" {
@@ -62,14 +65,19 @@ test "three answers are all offered when any two of them agree" {
 }
 
 test "a recheck of two answers says what would fit without both" {
-  // Eleven parts can leave an unbroken mark, and nine a hole.
-  expect open_tab("/?answers=unbroken.hole.9000-20-1").texts(css(".revived"))
-    == ["Without these answers, 9 parts would fit.", "Without these answers, 11 parts would fit."]
+  // These are the steady unbroken marks, the steady repeating holes, the scattered holes and the
+  // steady scattered marks.
+  expect open_tab("/?answers=unbroken.hole.9000-20-1.steady").texts(css(".revived")) == [
+    "Without these answers, 7 parts would fit.",
+    "Without these answers, 6 parts would fit.",
+    "Without these answers, 5 parts would fit.",
+    "Without these answers, the top dryer felt would fit.",
+  ]
 }
 
 test "a miscount isn't suggested for a part that the other answers rule out" {
   // As two gaps this would be the calender roll, which doesn't leave a rough mark.
-  tab = open_tab("/?answers=rough.3770-20-1")
-  expect tab.texts(css(".checks h3")) == ["Spacing: 3,770 ± 20 mm"]
+  tab = open_tab("/?answers=repeats.rough.3770-20-1")
+  expect tab.texts(css(".checks h3")) == ["Spacing: 3,770 ± 20 mm", "Rhythm: Evenly spaced"]
   expect tab.count(css(".miscount")) == 0
 }
