@@ -23,7 +23,7 @@ A suspect is one fault on one part. These are proved in site/src/rules, for any 
 - **The next question is an unanswered one with the best split.** A true answer to it could rule a suspect out, and the key stops just when no such question is left. That the score is the number of suspects ruled out on average is only tested.
 - **A tie hides no question that could break it.** Once the key has stopped, if any answer at all is true of one suspect and not of another, its question is offered, unless a sign has already been given for it. That includes a measurement to the millimeter. Each question that's offered could rule out a suspect, though not always a whole part.
 - **When nothing fits, every smallest recheck is offered, once.** Each set of answers that's offered would let a fault fit if it were withdrawn, and no smaller set would. So if the key knows the fault and just one answer is wrong, that answer is offered. If several are wrong, the sets may miss them. Their order is only tested.
-- **A recheck lets back in just the faults that fit the other answers,** and a hint about miscounted gaps names just the parts that its count would fit. Which counts get a hint is only tested.
+- **A recheck lets back in just the faults that fit the other answers,** and a hint about miscounted gaps names just the parts that its count would fit. There's a hint just when one gap more, one fewer or twice as many would fit.
 - **A question has at most one answer,** and changing or withdrawing it leaves the others in their order.
 - **The text that's written for the address reads back as the same answers, in order.** It has nothing that needs escaping, and no text makes the reader panic. Putting it in the address and getting it out again are only tested.
 

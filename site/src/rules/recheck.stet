@@ -124,6 +124,13 @@ pub fn miscounts(reading: Reading, faults: [Fault]) -> List<Miscount> {
     }
   }
 
+  // No such count is left out, and no other is suggested.
+  claim every gaps: Gaps {
+    (any hint in result { hint.gaps == gaps })
+      == (((gaps - reading.gaps).abs() == 1 or gaps == 2 * reading.gaps)
+        and any fault in faults { repeats_within(fault, Reading { ..reading, gaps }) })
+  }
+
   var found = List<Miscount>()
   for count in Set.of([reading.gaps - 1, reading.gaps + 1, reading.gaps * 2]) {
     gaps = Gaps.of(count) else continue
