@@ -1,4 +1,4 @@
-import test_tabs { css, open_tab, wait }
+import test_tabs { BrowserTab, css, open_tab, wait }
 
 with test_tabs
 
@@ -24,6 +24,20 @@ test "on a phone, the drawing slides to the suspect, and to a section that's pre
   expect tab.count(css(".overview .suspect")) == 1
   tab.click(css(".sections button:nth-child(2)"))
   expect 0.0 < tab.bounding_box(css("#label-grooved_roll")).x < 290.0
+}
+
+test "on a phone, the smooth roll is in sight when it's the culprit" {
+  tab = open_tab("/?answers=repeats.2830-20-1.pale")
+  tab.resize(390, 800)
+  tab.click("The underside")
+  wait(1s)
+  expect is_in_sight(tab, "[data-part=smooth_roll]")
+}
+
+// Whether all of the element is within the width that the drawing scrolls in.
+fn is_in_sight(tab: BrowserTab, selector: Str) -> Bool {
+  (frame, box) = (tab.bounding_box(css("#scroller")), tab.bounding_box(css(selector)))
+  frame.x <= box.x and box.x + box.width <= frame.x + frame.width
 }
 
 test "the machine can be paused and run again" {
