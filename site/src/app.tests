@@ -1,4 +1,6 @@
 import test_tabs { BrowserTab, css, open_tab, wait }
+import ./rules/faults { faults_of }
+import ./rules/machine { Part, Section }
 
 with test_tabs
 
@@ -33,6 +35,38 @@ test "on a phone, the smooth roll is in sight when it's the culprit" {
   wait(1s)
   expect is_in_sight(tab, "[data-part=smooth_roll]")
 }
+
+test "on a phone, any part that's left alone is in sight with its label" {
+  set_time_limit(120s)
+  tab = open_tab("/")
+  tab.resize(390, 800)
+  var hidden = List<Part>()
+  for part in Part.all {
+    signs = faults_of(part)[0].signs.reversed().map(sign => "{sign.name}").join(".")
+    tab.visit("/?answers={signs}.{part.turn_mm else 1}-0-1")
+    wait(1s)
+    expect tab.texts(css(".label:not(.out) b")) == [part.label]
+    if not selectors_for(part).all(selector => is_in_sight(tab, selector)) { hidden.push(part) }
+  }
+
+  expect hidden == []
+}
+
+test "on a phone, a section that's pressed is shown from its start" {
+  set_time_limit(120s)
+  tab = open_tab("/")
+  tab.resize(340, 700)
+  for at, section in Section.all {
+    tab.click(css(".sections button:nth-child({at + 1})"))
+    wait(1s)
+    selectors = Part.all.filter(part => part.section == section).flat_map(selectors_for)
+    first = selectors.sorted_by(selector => tab.bounding_box(css(selector)).x.to_int_clamped())[0]
+    expect is_in_sight(tab, first)
+  }
+}
+
+// These select the part's drawing and its label.
+fn selectors_for(part: Part) -> List<Text> { ["[data-part={part.name}]", "#label-{part.name}"] }
 
 // Whether all of the element is within the width that the drawing scrolls in.
 fn is_in_sight(tab: BrowserTab, selector: Str) -> Bool {
