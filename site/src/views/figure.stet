@@ -8,6 +8,9 @@ import ../words
 import ./part_card { PartCard }
 import ./side_view { SideView }
 
+// This many pixels are left beside a part that the drawing slides to.
+const slide_margin = 12.0
+
 pub view Figure() {
   var opened: Part? = none
   var is_paused = false
@@ -16,7 +19,7 @@ pub view Figure() {
     restart on inquiry.suspect_parts
 
     _ = await Window.next_frame()
-    if inquiry.suspect_parts.first() is some(part) { slide_to(part) }
+    slide_to(inquiry.suspect_parts)
   }
 
   <figure style.--motion={if @is_paused { "paused" } else { "running" }}>
@@ -44,11 +47,14 @@ pub view Figure() {
   if @opened is some(part) { <PartCard part={part} on.close={@opened = none}/> }
 }
 
-// Where the drawing is wider than the screen, this slides it along without scrolling the page.
-fn slide_to(part: Part) {
+// Where the drawing is wider than the screen, this slides it to the leftmost of these parts and
+// their labels, without scrolling the page.
+fn slide_to(parts: [Part]) {
   if Window.matches_media("(min-width: 75rem)") { return }
-  (some(plate), some(label)) = (page.rect(".plate"), page.rect("#label-{part.name}")) else return
-  Window.scroll("scroller", (label.x - plate.x - label.width / 2.0).to_int_clamped(), 0)
+  selectors = parts.flat_map(part => ["[data-part={part.name}]", "#label-{part.name}"])
+  left = selectors.filter_map(selector => page.rect(selector)?.x).min() else return
+  plate = page.rect(".plate") else return
+  Window.scroll("scroller", (left - plate.x - slide_margin).to_int_clamped(), 0)
 }
 
 fn caption(current: Spotlight?) -> Text {
@@ -68,11 +74,7 @@ fn caption(current: Spotlight?) -> Text {
 view SectionTally(section: Section) {
   live count = inquiry.suspect_parts.count(part => part.section == section)
 
-  fn show() {
-    if Part.all.first_where(it => it.section == section) is some(part) { slide_to(part) }
-  }
-
-  <button class="plain" on.click={show()}>
+  <button class="plain" on.click={slide_to(Part.all.filter(part => part.section == section))}>
     <span class="kicker">{section.label}</span>
     <span class="tally">
       if @count == 0 { "Ruled out" } else { "{words.parts(@count)} left" }
