@@ -54,3 +54,12 @@ test "a link to a strip that doesn't exist opens the plain key" {
   tab = open_tab("/?strip={each("0", "7", "x")}&ask=smell")
   expect tab.count(css(".practice")) == 0 and heading(tab) == "Does the mark repeat?"
 }
+
+test "a real strip's answers are still there after practicing" {
+  tab = open_tab("/?answers=repeats.11310-5-4")
+  tab.click("Try a practice strip")
+  expect heading(tab) == "Does the mark repeat?"
+  tab.click("Scattered")
+  tab.click("Stop practicing")
+  expect tab.address() == "/?answers=repeats.11310-5-4"
+}
