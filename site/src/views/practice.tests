@@ -63,3 +63,24 @@ test "a real strip's answers are still there after practicing" {
   tab.click("Stop practicing")
   expect tab.address() == "/?answers=repeats.11310-5-4"
 }
+
+type Move = answer | pick | take_back | start_over | next_strip | reload
+
+test "nothing that's done in practice changes the real strip's answers" {
+  tab = open_tab("/?answers=unsure-face.repeats.11310-5-4")
+  tab.click("Try a practice strip")
+  for move in [each(Move.all), each(Move.all)] {
+    tab.press_in("Can’t tell", "enter")
+    match move {
+      :answer => tab.press_in("Can’t tell", "enter")
+      :pick => tab.click(css(".answers li:last-child .entry"))
+      :take_back => tab.click("Take one back")
+      :start_over => tab.click("Start over")
+      :next_strip => tab.click("Next strip")
+      :reload => tab.reload()
+    }
+  }
+
+  tab.click("Stop practicing")
+  expect tab.address() == "/?answers=unsure-face.repeats.11310-5-4"
+}
