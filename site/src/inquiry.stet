@@ -17,6 +17,9 @@ pub type SampleNumber = Int where 1 <= it <= samples.all.size
 pub live sample_number = SampleNumber.of(router.query("strip")?.to_int() else 0)
 pub live notes = link.read(router.query("answers") else "")
 
+// The real strip's answers wait here while a practice strip is on the table.
+live set_aside = link.read(router.query("aside") else "")
+
 // This is a question that the person has picked, in place of the one that the key would ask.
 pub live picked_question = Question.from_name(router.query("ask") else "")
 
@@ -64,21 +67,30 @@ pub fn next_sample() {
   move(Notes(), none, (@sample_number else 0) % samples.all.size + 1)
 }
 
-pub fn stop_practicing() { move(Notes(), none, none) }
+pub fn stop_practicing() { move(@set_aside, none, none) }
 
 fn go_to(next: Notes, ask: Question? = none) { move(next, ask, @sample_number) }
 
 fn move(next: Notes, ask: Question?, strip: SampleNumber?) {
   is_new_strip = strip is not none and strip != @sample_number
-  var fields = List<Text>()
-  if not next.answers.is_empty() { fields.push("answers={link.write(next)}") }
-  if ask is some(question) { fields.push("ask={question.name}") }
-  if strip is some(number) { fields.push("strip={number}") }
-  address = if fields.is_empty() { "/" } else { "/?{fields.join("&")}" }
-  router.step(Href.on_this_site(address) else panic("the address has only names and numbers"))
+  router.step(address_for(next, ask, strip))
 
   // The control that was pressed may be about to go, so the focus moves to what comes next.
   next_id = if is_new_strip { "practice" } else { "stage" }
   Window.focus(next_id)
   Window.scroll_into_view(next_id)
+}
+
+fn address_for(next: Notes, ask: Question?, strip: SampleNumber?) -> Href {
+  var fields = List<Text>()
+  if not next.answers.is_empty() { fields.push("answers={link.write(next)}") }
+  if ask is some(question) { fields.push("ask={question.name}") }
+  if strip is some(number) {
+    fields.push("strip={number}")
+    real = if @sample_number is none { @notes } else { @set_aside }
+    if not real.answers.is_empty() { fields.push("aside={link.write(real)}") }
+  }
+
+  address = if fields.is_empty() { "/" } else { "/?{fields.join("&")}" }
+  Href.on_this_site(address) else panic("the address has only names and numbers")
 }
