@@ -91,3 +91,14 @@ test "measuring between marks that may be scattered doesn't clear the part that 
   expect suspects_shown(tab)
     == ["Bottom felt", "Calender roll", "Dandy roll", "Suction roll", "Top dryer felt"]
 }
+
+test "a typed measurement is still there after another answer is mended" {
+  tab = open_tab("/?answers=repeats.hole")
+  tab.type("Distance, mm", "10050")
+  tab.type("Gaps spanned", "4")
+  expect tab.count(css(".gauge .fits")) == 0
+  tab.click("Shape: A hole")
+  tab.click("A streak")
+  expect tab.value("Distance, mm") == "10050" and tab.value("Gaps spanned") == "4"
+  expect tab.texts(css(".gauge .fits b")) == ["Top size roll", "Bottom size roll"]
+}
