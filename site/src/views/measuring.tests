@@ -102,3 +102,47 @@ test "a typed measurement is still there after another answer is mended" {
   expect tab.value("Distance, mm") == "10050" and tab.value("Gaps spanned") == "4"
   expect tab.texts(css(".gauge .fits b")) == ["Top size roll", "Bottom size roll"]
 }
+
+type Detour = reload | other_question | withdrawal | practice | other_question_and_back
+
+test "a typed measurement outlasts any detour" {
+  tab = open_tab(each("/?answers=repeats.dent", "/?answers=repeats.dent.2830-20-1&ask=spacing"))
+  tab.type("Distance, mm", "11310")
+  tab.type("Give or take, mm", "5")
+  tab.type("Gaps spanned", "4")
+  match each(Detour.all) {
+    :reload => tab.reload()
+    :other_question => tab.click("Face: Not asked")
+    :withdrawal => tab.click("Withdraw Rhythm")
+    :practice => {
+      tab.click("Try a practice strip")
+      tab.click("Evenly spaced")
+      expect tab.value("Distance, mm") == ""
+      tab.type("Distance, mm", "2830")
+      tab.click("Use this measurement")
+      tab.click("Stop practicing")
+    }
+    :other_question_and_back => {
+      tab.click("Face: Not asked")
+      tab.back()
+    }
+  }
+
+  tab.click(css(".answers li:nth-child(2) .entry"))
+  tab.click("Use this measurement")
+  expect tab.is_visible("Spacing: 11,310 ± 5 mm over 4 gaps")
+}
+
+test "a typed measurement isn't kept once it's been given up" {
+  tab = open_tab("/?answers=repeats.2830-20-1&ask=spacing")
+  tab.type("Distance, mm", "9500")
+  (button, left) = each(
+    ("Start over", ""),
+    ("Can’t tell", ""),
+    ("Withdraw Spacing", ""),
+    ("Leave it as it is", "2830"),
+  )
+  tab.click(button)
+  tab.click(css(".answers li:nth-child(2) .entry"))
+  expect tab.value("Distance, mm") == left
+}
