@@ -2,7 +2,7 @@
 
 A question key that follows a mark in finished paper back to the roll, felt or wire that probably made it. The machine is invented. It has 20 parts and 42 faults, and its rolls and loops are drawn to scale.
 
-Answer one question at a time about your spoiled strip. Parts fade as they're ruled out, each with its reason, until the page says where to look. Press a part to see its faults, or an answer to change it. If you have no strip, press **Try a practice strip**, which sets your own answers aside until you stop. Your answers are in the address, so Back undoes a step and a link hands the case on.
+Answer one question at a time about your spoiled strip. Parts fade as they're ruled out, each with its reason, until the page says where to look. Press a part to see its faults, or an answer to change it. If you have no strip, press **Try a practice strip**, which sets your own answers aside until you stop. Your answers are in the address, so Back undoes a step and a link hands the case on. So is a measurement that you've typed and not yet used, while all three of its figures are valid.
 
 It's a page with no server, written in Stet. Stet's pages are experimental, and this one has been tried only in Chromium.
 

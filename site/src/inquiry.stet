@@ -6,7 +6,7 @@ import ./rules/faults { Fault, faults_of, known_faults }
 import ./rules/link
 import ./rules/machine { Part }
 import ./rules/notes { Notes }
-import ./rules/questions { Answer, Question }
+import ./rules/questions { Answer, Question, Reading }
 import ./rules/recheck
 import ./rules/samples
 import ./rules/suspects { dismissal, parts_of, remaining }
@@ -19,6 +19,17 @@ pub live notes = link.read(router.query("answers") else "")
 
 // The real strip's answers wait here while a practice strip is on the table.
 live set_aside = link.read(router.query("aside") else "")
+
+// A measurement of the real strip that has been typed, and not yet used or given up. A practice
+// strip has its own printed on it, so that isn't kept.
+live typed = link.read(router.query("typed") else "").reading()
+
+// This is what the form for the spacing opens with.
+pub live latest_reading: Reading? = if @sample_number is none and @typed is not none {
+  @typed
+} else {
+  @notes.reading()
+}
 
 // This is a question that the person has picked, in place of the one that the key would ask.
 pub live picked_question = Question.from_name(router.query("ask") else "")
@@ -45,35 +56,45 @@ pub fn reason_against(part: Part) -> Text? {
   words.reason(found.last_faults, found.answer)
 }
 
-pub fn give(answer: Answer) { go_to(@notes.after(answer)) }
+pub fn give(answer: Answer) { settle(answer.question(), @notes.after(answer)) }
 
-pub fn pick(question: Question) { go_to(@notes, ask: question) }
+pub fn keep_typed(reading: Reading?) {
+  if @sample_number is none {
+    router.replace(address_for(@notes, reading, @picked_question, none))
+  }
+}
 
-pub fn leave_picked_question() { go_to(@notes) }
+pub fn pick(question: Question) { move(@notes, @typed, question, @sample_number) }
+
+pub fn leave(question: Question) { settle(question, @notes) }
 
 pub fn withdraw(question: Question) {
   var rest = copy @notes
   rest.withdraw(question)
-  go_to(rest)
+  settle(question, rest)
 }
 
 pub fn withdraw_last() {
   if @notes.answers.last() is some(answer) { withdraw(answer.question()) }
 }
 
-pub fn start_over() { go_to(Notes()) }
+pub fn start_over() { settle(:spacing, Notes()) }
 
 pub fn next_sample() {
-  move(Notes(), none, (@sample_number else 0) % samples.all.size + 1)
+  move(Notes(), @typed, none, (@sample_number else 0) % samples.all.size + 1)
 }
 
-pub fn stop_practicing() { move(@set_aside, none, none) }
+pub fn stop_practicing() { move(@set_aside, @typed, none, none) }
 
-fn go_to(next: Notes, ask: Question? = none) { move(next, ask, @sample_number) }
+// Moves on from a question. If that's the real strip's spacing, what was typed for it goes.
+fn settle(question: Question, next: Notes) {
+  is_typed_done = question == :spacing and @sample_number is none
+  move(next, if is_typed_done { none } else { @typed }, none, @sample_number)
+}
 
-fn move(next: Notes, ask: Question?, strip: SampleNumber?) {
+fn move(next: Notes, unused: Reading?, ask: Question?, strip: SampleNumber?) {
   is_new_strip = strip is not none and strip != @sample_number
-  router.step(address_for(next, ask, strip))
+  router.step(address_for(next, unused, ask, strip))
 
   // The control that was pressed may be about to go, so the focus moves to what comes next.
   next_id = if is_new_strip { "practice" } else { "stage" }
@@ -81,9 +102,13 @@ fn move(next: Notes, ask: Question?, strip: SampleNumber?) {
   Window.scroll_into_view(next_id)
 }
 
-fn address_for(next: Notes, ask: Question?, strip: SampleNumber?) -> Href {
+fn address_for(next: Notes, unused: Reading?, ask: Question?, strip: SampleNumber?) -> Href {
   var fields = List<Text>()
   if not next.answers.is_empty() { fields.push("answers={link.write(next)}") }
+  if unused is some(reading) {
+    fields.push("typed={link.write(Notes.of([:measured(reading)]))}")
+  }
+
   if ask is some(question) { fields.push("ask={question.name}") }
   if strip is some(number) {
     fields.push("strip={number}")

@@ -16,7 +16,7 @@ pub view Asking(question: Question) {
   <h2>{words.prompt(question)}</h2>
   <p class="advice">{words.advice(question)}</p>
   if question == :spacing {
-    <Measuring earlier={inquiry.notes.reading()} key={inquiry.notes.reading()}/>
+    <Measuring earlier={inquiry.latest_reading} key={inquiry.notes.reading()}/>
   } else {
     <div class="choices">
       for sign in question.signs() { <Choice sign={sign}/> }
@@ -26,7 +26,7 @@ pub view Asking(question: Question) {
     <button on.click={inquiry.give(:cant_tell(question))}>"Can’t tell"</button>
     <p class="aside">"That rules nothing out."</p>
     if @is_picked {
-      <button class="ghost" on.click={inquiry.leave_picked_question()}>"Leave it as it is"</button>
+      <button class="ghost" on.click={inquiry.leave(question)}>"Leave it as it is"</button>
     } else {
       <WhyAsked question={question}/>
     }

@@ -10,7 +10,10 @@ pub view Measuring(earlier: Reading?) {
   live draft = complete(@distance_mm, @tolerance_mm, @gaps)
 
   <div class="measuring">
-    <form on.submit={if @draft is some(reading) { inquiry.give(:measured(reading)) }}>
+    <form
+      on.input={inquiry.keep_typed(@draft)}
+      on.submit={if @draft is some(reading) { inquiry.give(:measured(reading)) }}
+    >
       <label>
         "Distance, mm"
         <input inputmode="numeric" autocomplete="off" required value={edit @distance_mm}/>
