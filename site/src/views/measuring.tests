@@ -146,3 +146,14 @@ test "a typed measurement isn't kept once it's been given up" {
   tab.click(css(".answers li:nth-child(2) .entry"))
   expect tab.value("Distance, mm") == left
 }
+
+test "figures typed for a practice strip aren't left in the real strip's form" {
+  tab = open_tab("/?answers=repeats")
+  real = each("", "9500")
+  tab.type("Distance, mm", real)
+  tab.click("Try a practice strip")
+  tab.click("Evenly spaced")
+  tab.type("Distance, mm", "2830")
+  tab.click("Stop practicing")
+  expect tab.value("Distance, mm") == real
+}
