@@ -24,7 +24,7 @@ view Page() {
       if inquiry.sample_number is some(number) { <Practice number={number} key={number}/> }
       <section id="stage" tabindex="-1">
         if inquiry.open_question is some(question) {
-          <Asking question={question} key={question}/>
+          <Asking question={question} key={(question, inquiry.sample_number)}/>
         } else if inquiry.suspects.is_empty() {
           <NoFit/>
         } else {
