@@ -69,7 +69,8 @@ type Move = answer | pick | take_back | start_over | next_strip | reload
 test "nothing that's done in practice changes the real strip's answers" {
   tab = open_tab("/?answers=unsure-face.repeats.11310-5-4")
   tab.click("Try a practice strip")
-  for move in [each(Move.all), each(Move.all)] {
+  move = each(Move.all)
+  for _ in 0..2 {
     tab.press_in("Can’t tell", "enter")
     match move {
       :answer => tab.press_in("Can’t tell", "enter")
