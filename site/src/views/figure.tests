@@ -62,3 +62,10 @@ test "no tied part is singled out until it's pointed at" {
   tab.hover(css("h1"))
   expect tab.count(css(".trail")) == 0
 }
+
+test "the keyboard can see the wire mark the sheet" {
+  tab = open_tab("/?answers=repeats")
+  tab.focus(css("#label-breast_roll"))
+  tab.press("tab")
+  expect tab.has_text(css("figcaption"), "14,360 mm apart") and tab.count(css(".trail")) == 1
+}
