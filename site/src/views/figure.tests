@@ -69,3 +69,25 @@ test "the keyboard can see the wire mark the sheet" {
   tab.press("tab")
   expect tab.has_text(css("figcaption"), "14,360 mm apart") and tab.count(css(".trail")) == 1
 }
+
+test "tabbing to any label picks out its part, until the focus moves on" {
+  set_time_limit(120s)
+  tab = open_tab("/?answers=repeats")
+  tab.focus(css(".sections button:last-child"))
+  for part in layout.labels_above + layout.labels_below {
+    tab.press("tab")
+    expect tab.attribute(css(".lit"), "data-part") == "{part.name}"
+    expect tab.has_text(css("figcaption"), words.name(part)) and tab.count(css(".trail")) == 1
+  }
+
+  tab.press("tab")
+  expect tab.count(css(".lit, .trail")) == 0
+}
+
+test "a part isn't left picked out after the mouse has closed its card" {
+  tab = open_tab("/?answers=repeats.1885-20-1")
+  tab.click(css("#label-wire"))
+  tab.click("Close")
+  tab.hover(css("h1"))
+  expect tab.has_text(css("figcaption"), "calender roll") and tab.count(css(".lit")) == 0
+}
