@@ -85,6 +85,11 @@ view SectionTally(section: Section) {
 view Label(part: Part, on.open) {
   live reason = inquiry.reason_against(part)
 
+  // A click leaves the focus here too, long after the mouse has moved on.
+  fn point_by_keyboard() {
+    if not Window.find(".label:focus-visible", "id").is_empty() { spotlight.point_at(part) }
+  }
+
   <button
     class="plain label"
     class.out={@reason is not none}
@@ -93,6 +98,8 @@ view Label(part: Part, on.open) {
     on.click={on.open()}
     on.pointerenter={spotlight.point_at(part)}
     on.pointerleave={spotlight.point_at(none)}
+    on.focus={point_by_keyboard()}
+    on.blur={spotlight.point_at(none)}
   >
     <b>{part.label}</b>
     if @reason is not none { <i class="sr-only">"Ruled out."</i> }
