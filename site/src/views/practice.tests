@@ -85,3 +85,7 @@ test "nothing that's done in practice changes the real strip's answers" {
   tab.click("Stop practicing")
   expect tab.address() == "/?answers=unsure-face.repeats.11310-5-4"
 }
+
+test "the first strip says how far off its tape may be" {
+  expect open_tab("/?strip=1").texts(css(".strip text")) == ["2,830 ± 20 mm"]
+}
