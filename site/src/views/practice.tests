@@ -89,3 +89,15 @@ test "nothing that's done in practice changes the real strip's answers" {
 test "the first strip says how far off its tape may be" {
   expect open_tab("/?strip=1").texts(css(".strip text")) == ["2,830 ± 20 mm"]
 }
+
+test "what's printed on a strip, and what's read out, is true of its culprit" {
+  at = each(0..samples.all.size)
+  sample = samples.all[at]
+  tab = open_tab("/?strip={at + 1}")
+  if sample.tape is some(tape) and sample.culprit.turn_mm is some(turn_mm) {
+    printed = tab.texts(css(".strip text"))[0]
+    figures = printed.replace(",", "").split(' ').list().filter_map(word => word.to_int())
+    expect (figures[0] - Int(turn_mm) * tape.gaps).abs() <= (figures.get(1) else 0)
+    expect (tab.attribute(css(".strip"), "aria-label") else "").contains(printed)
+  }
+}
