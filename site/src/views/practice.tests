@@ -6,7 +6,7 @@ with test_tabs
 test "the first strip can be solved from what it shows" {
   tab = open_tab("/")
   tab.click("Try a practice strip")
-  expect tab.texts(css(".strip text")) == ["2,830 mm"] and tab.count(css(".strip .hole")) == 3
+  expect tab.texts(css(".strip text")) == ["2,830 ± 20 mm"] and tab.count(css(".strip .hole")) == 3
   tab.click("Evenly spaced")
   tab.type("Distance, mm", "2,830")
   tab.click("Use this measurement")

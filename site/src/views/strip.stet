@@ -1,6 +1,6 @@
 // Pictures of a practice strip: all of it, and one mark under a loupe.
 import ../drawing/belt { Point, at }
-import ../rules/questions { Sign }
+import ../rules/questions { Reading, Sign }
 import ../rules/samples { Sample }
 import ../words
 
@@ -34,10 +34,13 @@ pub view Strip(sample: Sample) {
     }
     if sample.tape is some(tape) {
       <path d="M30 52v30M160 52v30M30 77h130M36 74l-6 3 6 3M154 74l6 3-6 3"/>
-      <text x="95" y="94" text-anchor="middle">{words.millimeters(tape.distance_mm)}</text>
+      <text x="95" y="94" text-anchor="middle">{printed(tape)}</text>
     }
   </svg>
 }
+
+// The gaps are left for the learner to count.
+fn printed(tape: Reading) -> Text { words.reading(Reading { ..tape, gaps: 1 }) }
 
 fn marks(sample: Sample) -> List<Point> {
   if sample.sign(:rhythm) == :scattered {
@@ -56,7 +59,7 @@ fn overview(sample: Sample) -> Text {
   seen = "{words.meaning(sample.sign(:rhythm))} {words.meaning(sample.sign(:track))}"
   tape = sample.tape else return "A mark on a strip. {seen}"
   between = if tape.gaps > 1 { ", with a faint mark between" } else { "" }
-  "A mark on a strip. {seen} The tape reads {words.millimeters(tape.distance_mm)}{between}."
+  "A mark on a strip. {seen} The tape reads {printed(tape)}{between}."
 }
 
 pub view Loupe(sample: Sample, look: Look) {
