@@ -2,7 +2,7 @@
 
 A question key that follows a mark in finished paper back to the roll, felt or wire that probably made it. The machine is invented. It has 20 parts and 42 faults, and its rolls and loops are drawn to scale.
 
-Answer one question at a time about your spoiled strip. Parts fade as they're ruled out, each with its reason, until the page says where to look. Press a part to see its faults, or an answer to change it. If you have no strip, press **Try a practice strip**, which sets your own answers aside until you stop. Your answers are in the address, so Back undoes a step and a link hands the case on. So is a measurement that you've typed and not yet used, while all three of its figures are valid.
+Answer one question at a time about your spoiled strip. Parts fade as they're ruled out, each with its reason, until the page says where to look. Press a part to see its faults, or an answer to change it. If you have no strip, press **Try a practice strip**, which sets your own answers aside until you stop. Your answers are in the address, so Back undoes a step and a link hands the case on. A measurement that you've typed and not yet used is kept there too, while all three of its figures are valid.
 
 It's a page with no server, written in Stet. Stet's pages are experimental, and this one has been tried only in Chromium.
 
@@ -11,11 +11,17 @@ It's a page with no server, written in Stet. Stet's pages are experimental, and 
     stet prove          # proves the claims
     stet release        # writes the site to site/dist
 
+## Open questions
+
+1. **Should a tie offer a question that already has a definite answer?** Scattered rough holes that show on both faces tie the granite and smooth rolls, and the page says "No other question separates them". Another hole that showed on just one face would. Today Face isn't offered again, since that would invite someone to change a true answer.
+2. **Should "Nothing fits" go on to larger rechecks once the smallest have held up?** Today it offers only the smallest. With every question answered and two signs wrong, it names neither of them in about a quarter of the cases where nothing fits.
+3. **Should the key split parts, and not faults?** Today it splits faults, so that it can say what to look for. It may go on asking when one part is left, and a tie can offer a question that clears a fault but no whole part, though that's rare.
+
 ## The rules, and what's proved
 
 A suspect is one fault on one part. These are proved in site/src/rules, for any answers, and for any faults unless they say "on this machine".
 
-- **A part stays in just as long as one of its faults fits every answer.** So true answers never rule out the part at fault, provided that the fault is one that the key knows.
+- **A part stays in just as long as one of its faults fits every answer.** So true answers never rule out the part at fault, provided that the fault is one that the key knows. A true answer is a sign that the fault lists, a reading within its tolerance of a repeating part's size, or any reading between scattered marks.
 - **"Can't tell" never eliminates anything,** even when it replaces an earlier answer.
 - **Sizes within the tolerance stay tied.** A measurement keeps every repeating suspect that's within its tolerance, however much closer another is. It also keeps those whose marks are scattered, and no others.
 - **While a measurement is typed, the gauge accounts for just the parts that it would keep,** even when it replaces an earlier one. Each either "Fits" or may leave scattered marks. Each distance over or under is right. Which other sizes it shows, and their order, are only tested.
@@ -23,7 +29,7 @@ A suspect is one fault on one part. These are proved in site/src/rules, for any 
 - **The next question is an unanswered one with the best split.** A true answer to it could rule a suspect out, and the key stops just when no such question is left. That the score is the number of suspects ruled out on average is only tested.
 - **A tie hides no question that could break it.** Once the key has stopped, if any answer at all is true of one suspect and not of another, its question is offered, unless a sign has already been given for it. That includes a measurement to the millimeter. Each question that's offered could rule out a suspect, though not always a whole part.
 - **When nothing fits, every smallest recheck is offered, once.** Each set of answers that's offered would let a fault fit if it were withdrawn, and no smaller set would. So if the key knows the fault and just one answer is wrong, that answer is offered. If several are wrong, the sets may miss them. Their order is only tested.
-- **A recheck lets back in just the faults that fit the other answers,** and a hint about miscounted gaps names just the parts that its count would fit. There's a hint just when one gap more, one fewer or twice as many would fit.
+- **A recheck lets back in just the faults that fit the other answers,** and a hint about miscounted gaps names just the parts that its count would fit. There's a hint just when one gap more, one fewer or twice as many would fit, and is from 1 to 20.
 - **A question has at most one answer,** and changing or withdrawing it leaves the others in their order.
 - **The text that's written for the address reads back as the same answers, in order.** It has nothing that needs escaping, and no text makes the reader panic. Putting it in the address and getting it out again are only tested.
 
@@ -32,10 +38,11 @@ The proofs stop at the edge of site/src/rules. They're about calls that return, 
 ## What's only tested
 
 - All that the page draws and says, and its controls. That includes giving each rule the right faults and answers, and showing all of its result.
-- On this machine, every mix of true answers and "can't tell" ends with the culprit among the suspects. That's walked with nine ways of measuring: exact or at either edge of the tolerance, over 1 to 20 gaps, and from ±0 to ±9,999 mm.
+- On this machine, every mix of true answers and "can't tell" ends with the culprit among the suspects. That's walked with nine ways of measuring: exact or at either edge of the tolerance, over 1 to 20 gaps, and from ±0 to ±9,999 mm. Scattered marks are measured at two distances.
 - Every fault can be singled out, by each of the seven of those that are good to 20 mm a gap.
 - The score agrees with a plain sum of chances, on generated sets of suspects.
 - Every sign, every "can't tell", and the smallest and largest readings come back from the address.
+- Your answers outlast a spell of practice, and a typed measurement outlasts a detour or a reload.
 - The drawing's scale, and that each practice strip can be solved.
 
 The ranges of a distance, a tolerance and a count of gaps are checked at run time, as they're typed or read from a link.
@@ -58,5 +65,5 @@ In site/src, rules/ has the machine and the key, drawing/ has the geometry, and 
 
 It uses Stet's look, icons, dialog and tabs. It leaves out two parts that might fit:
 
-- **extra/zoomable** fits a picture to its frame, which would make this long machine's labels unreadable on a phone until someone zoomed in. The drawing scrolls sideways at a readable size instead, and slides to the first suspect.
+- **extra/zoomable** fits a picture to its frame, which would make this long machine's labels unreadable on a phone until someone zoomed in. The drawing scrolls sideways at a readable size instead, and slides to the leftmost suspect.
 - **extra/data_table** is for rows to sort and filter. The answers are a fixed list of buttons, and the nearest sizes are a plot.
