@@ -78,6 +78,10 @@ fn shares_ruled_out(culprit: Fault, question: Question, suspects: [Fault]) -> In
 
   answers = likely_answers(culprit, question)
   ruled_out = answers.sum(answer => suspects.count(other => not fits(other, answer)))
+  prove (ruled_out > 0) == any answer in answers {
+    any other in suspects { not fits(other, answer) }
+  }
+
   if answers.is_empty() { 0 } else { ruled_out * shares / answers.size }
 }
 
