@@ -11,11 +11,24 @@ It's a page with no server, written in Stet. Stet's pages are experimental, and 
     stet prove          # proves the claims
     stet release        # writes the site to site/dist
 
-## Open questions
+## Machine settings
 
-1. **Should a tie offer a question that already has a definite answer?** Scattered rough holes that show on both faces tie the granite and smooth rolls, and the page says "No other question separates them". Another hole that showed on just one face would. Today Face isn't offered again, since that would invite someone to change a true answer.
-2. **Should "Nothing fits" go on to larger rechecks once the smallest have held up?** Today it offers only the smallest. With every question answered and two signs wrong, it names neither of them in about a quarter of the cases where nothing fits.
-3. **Should the key split parts, and not faults?** Today it splits faults, so that it can say what to look for. It may go on asking when one part is left, and a tie can offer a question that clears a fault but no whole part, though that's rare.
+**Machine settings** fits the key to the machine as it runs today, and can be opened at any point. Saving keeps your answers and judges them afresh.
+
+- **Sizes** are whole millimeters from 300 to 50,000. For a roll or a dryer you may type the diameter instead, to a tenth. Its size is then π times that, to the nearest millimeter, and only the size is kept.
+- **Stretch** is the least and the most that the sheet stretches from a section to the finished paper, from -5.0% to 10.0%, in tenths. The least can't exceed the most, and both start at 0.
+- **A bad figure** is refused at its field, and nothing is saved. Putting one setting or all back to standard fills in the form, and takes effect when you save.
+- **A part's range** runs from its size with the least stretch, rounded down, to its size with the most, rounded up. A measurement fits when that range, times the gaps, meets the distance give or take its tolerance, ends included.
+- **A better tape can't break a tie** when every suspect repeats and the measurement, with all of its tolerance, lies inside every range. Where such a tie would offer Spacing, it offers to narrow the stretch instead.
+- **Settings travel in the address,** and outlast Start over. The browser remembers those that you last saved, and the bare address opens with them. Any other link is judged by its own settings, standard if it has none, and doesn't change what's remembered.
+- **An unreadable setting in a link** is taken as standard, and the page says so.
+- **Practice strips** use the standard machine, and your settings come back afterwards.
+
+## Limits
+
+1. **A tie doesn't offer a question that already has a sign for its answer,** since that would invite someone to change a true one. Scattered rough holes that show on both faces tie the granite and smooth rolls, and Face isn't offered again, though another hole that showed on just one face would separate them.
+2. **"Nothing fits" offers only the smallest rechecks.** On the standard machine, with every question answered and two signs wrong, it names neither of them in about a quarter of the cases where nothing fits.
+3. **The key splits faults, and not parts,** so that it can say what to look for. It may go on asking when one part is left, and a tie can offer a question that clears a fault but no whole part, though that's rare.
 
 ## The rules, and what's proved
 
@@ -51,10 +64,9 @@ Nothing checks the faults against a real mill.
 
 ## What the brief left open
 
-- The sheet doesn't stretch, so a spacing equals its part's size exactly.
 - Scattered marks can be any distance apart, so a measurement alone doesn't show that a mark repeats.
 - Distances are whole millimeters. The tolerance includes both of its ends, and is on the whole distance, so measuring across several gaps is more precise.
-- In choosing a question, each remaining fault is equally likely, and the tape is taken to read right, 20 mm short or 20 mm long, equally often. Scattered marks are taken to miss every size.
+- In choosing a question, each remaining fault is equally likely, and the tape is taken to read the range's middle (rounded down), 20 mm below the range or 20 mm above it, equally often. Scattered marks are taken to miss every size.
 - Once the key has stopped, the other questions can still be answered, to confirm the result.
 - If either a sign or a measurement could be the wrong answer, the sign is offered first when that would bring back a part of the measured size, since a wrong measurement seldom lands on one. Otherwise the measurement is.
 - An answer in a link that can't be read is left out.
