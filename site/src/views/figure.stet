@@ -38,7 +38,7 @@ pub view Figure() {
       </div>
     </div>
     <figcaption>
-      <p>{caption(spotlight.current)}</p>
+      <p>{caption(spotlight.current, not inquiry.suspects.is_empty())}</p>
       <button class="link" on.click={@is_paused = not @is_paused}>
         if @is_paused { "Run" } else { "Pause" }
       </button>
@@ -57,8 +57,17 @@ fn slide_to(parts: [Part]) {
   Window.scroll("scroller", (left - plate.x - slide_margin).to_int_clamped(), 0)
 }
 
-fn caption(current: Spotlight?) -> Text {
-  shown = current else return "Parts in color are still suspects. Press any part to see its faults."
+fn caption(current: Spotlight?, has_suspects: Bool) -> Text {
+  shown = current else {
+    standing = if has_suspects {
+      "Parts in color are still suspects."
+    } else {
+      "Every part is ruled out."
+    }
+
+    return "{standing} Press any part to see its faults."
+  }
+
   name = words.name(shown.part)
   if shown.rhythm == :repeats and shown.part.turn_mm is some(turn_mm) {
     opening = if shown.is_example { "For example, a" } else { "A" }

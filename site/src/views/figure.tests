@@ -91,3 +91,12 @@ test "a part isn't left picked out after the mouse has closed its card" {
   tab.hover(css("h1"))
   expect tab.has_text(css("figcaption"), "calender roll") and tab.count(css(".lit")) == 0
 }
+
+test "the caption speaks of suspects only while there are some" {
+  (answers, standing) = each(
+    ("repeats.4712-20-1", "Parts in color are still suspects."),
+    ("repeats.3770-20-1", "Every part is ruled out."),
+  )
+  expect open_tab("/?answers={answers}").texts(css("figcaption p"))
+    == ["{standing} Press any part to see its faults."]
+}
