@@ -171,3 +171,22 @@ pub proof fn every_tiebreaker_can_help(suspects: [Fault], notes: Notes, question
     answer.question() == question and separates(answer, suspects)
   }
 }
+
+// When one part is left, these are the questions that would make it surer: those that haven't been
+// asked, and those that got "can't tell" and could separate its faults.
+pub fn confirmations(suspects: [Fault], notes: Notes) -> List<Question> {
+  claim every question: Question {
+    result.has(question) == if notes.answer_to(question) is none {
+      question != :spacing or any fault in suspects { fault.spacing_mm() is not none }
+    } else {
+      notes.answers.has(:cant_tell(question)) and is_worth_asking(question, suspects)
+    }
+  }
+
+  can_measure = suspects.any(fault => fault.spacing_mm() is not none)
+  Question.all.filter(question => match notes.answer_to(question) {
+    none => question != :spacing or can_measure
+    some(:cant_tell(_)) => split(question, suspects) > 0
+    else => false
+  })
+}

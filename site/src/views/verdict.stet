@@ -13,10 +13,7 @@ pub view Verdict() {
 }
 
 view Found(part: Part) {
-  live unasked = Question.all.filter(question => {
-    can_measure = inquiry.suspects.any(fault => fault.spacing_mm() is not none)
-    inquiry.notes.answer_to(question) is none and (question != :spacing or can_measure)
-  })
+  live confirmations = choosing.confirmations(inquiry.suspects, inquiry.notes)
 
   <p class="kicker">"Where to look"</p>
   <h2>"It’s probably the " <em>{words.name(part)}</em></h2>
@@ -24,8 +21,8 @@ view Found(part: Part) {
     "No other part fits your answers. Look for this before you stop the machine."
   </p>
   <Checks/>
-  if not @unasked.is_empty() {
-    <MoreQuestions lead="To be surer, also check" questions={@unasked}/>
+  if not @confirmations.is_empty() {
+    <MoreQuestions lead="To be surer, also check" questions={@confirmations}/>
   }
 }
 

@@ -85,3 +85,14 @@ test "someone who can't tell anything ends with every part tied" {
   for _ in 0..7 { tab.click("Can’t tell") }
   expect heading(tab) == "20 parts are tied" and tab.count(css(".more button")) == 7
 }
+
+test "a doubt is offered again if it could separate the last part's faults, and not otherwise" {
+  // The top felt's seam leaves a streak and its wad a dent, but both mark the top.
+  tab = open_tab("/?answers=repeats.9530-5-1.unsure-shape.unsure-light.unsure-face")
+  expect heading(tab) == "It’s probably the top felt" and tab.count(css(".checks h3")) == 2
+  expect tab.texts(css(".more button")) == ["Shape", "Surface", "Backlight", "Position"]
+  tab.click("Shape")
+  tab.click("A dent")
+  expect tab.texts(css(".checks h3")) == ["A wad pressed into the nap"]
+  expect tab.texts(css(".more button")) == ["Surface", "Position"]
+}
