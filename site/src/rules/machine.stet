@@ -8,7 +8,8 @@ pub table Section | label: Str {
 }
 
 // The parts are in the order that the sheet meets them. `turn_mm` is how much paper passes in one
-// turn, which is a roll's circumference or a loop's length. The headbox doesn't turn.
+// turn, which is a roll's circumference or a loop's length. The headbox doesn't turn. These are the
+// standard sizes, which `Settings` can change.
 //
 // Several sizes are close or equal on purpose, as they are on real machines.
 pub table Part      | label: Str          | section: Section | turn_mm: u16? {

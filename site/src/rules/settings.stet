@@ -1,0 +1,78 @@
+// The machine as it runs today: the sizes of its parts, and how far the sheet stretches.
+import ./machine { Part, Section }
+
+pub type Turn = Int where 300 <= it <= 50_000
+
+// A stretch is counted in tenths of a percent, so 25 is 2.5%.
+pub type Tenths = Int where -50 <= it <= 100
+
+// How far the sheet stretches between a section and the finished paper.
+pub data Stretch { least: Tenths = 0, most: Tenths = 0 } where least <= most
+
+// These ends are the smallest part's at the least stretch, and the largest's at the most.
+pub type Spacing = Int where 285 <= it <= 55_000
+
+// How far apart a part's marks can be in the finished paper. It includes both ends.
+pub data Range { low_mm: Spacing, high_mm: Spacing } where low_mm <= high_mm
+
+pub fn stretched(size_mm: Turn, stretch: Stretch) -> Range {
+  claim 0 <= size_mm * (1_000 + stretch.least) - 1_000 * result.low_mm < 1_000
+  claim 0 <= 1_000 * result.high_mm - size_mm * (1_000 + stretch.most) < 1_000
+
+  Range {
+    low_mm: (size_mm * (1_000 + stretch.least)).floor_div(1_000),
+    high_mm: (size_mm * (1_000 + stretch.most)).ceil_div(1_000),
+  }
+}
+
+pub type Setting = size(Part, Turn) | stretch(Section, Stretch)
+
+// Whatever hasn't been set is standard.
+pub type Settings { sizes: Map<Part, Turn> = Map(), stretches: Map<Section, Stretch> = Map() }
+
+pub const standard = Settings {}
+
+// Of two settings for one part or section, the later stands.
+pub fn Settings.of(chosen: [Setting]) -> Settings {
+  var settings = Settings {}
+  for setting in chosen {
+    match setting {
+      :size(part, size_mm) => settings.sizes[part] = size_mm
+      :stretch(section, stretch) => settings.stretches[section] = stretch
+    }
+  }
+
+  settings
+}
+
+// It's none for a part that doesn't turn.
+pub fn Settings.size_mm(self, part: Part) -> Turn? {
+  standard_mm = try part.turn_mm
+  @sizes.get(part) else standard_mm
+}
+
+pub fn Settings.stretch(self, section: Section) -> Stretch {
+  @stretches.get(section) else Stretch {}
+}
+
+pub fn Settings.range(self, part: Part) -> Range? {
+  stretched(try @size_mm(part), @stretch(part.section))
+}
+
+// The settings that differ from the standard machine's.
+pub fn Settings.changes(self) -> List<Setting> {
+  resized = Part.all.filter(part => @size_mm(part) != standard.size_mm(part))
+  stretching = Section.all.filter(section => @stretch(section) != standard.stretch(section))
+  resized.filter_map(part => Setting.size(part, try @size_mm(part)))
+    + stretching.map(section => Setting.stretch(section, @stretch(section)))
+}
+
+pub fn Settings.is_standard(self) -> Bool { @changes().is_empty() }
+
+// On the standard machine, a part's range is just its size.
+pub proof fn standard_ranges_are_sizes(part: Part) {
+  claim match standard.range(part) {
+    some(range) => part.turn_mm is some(mm) and range.low_mm == mm and range.high_mm == mm
+    none => part.turn_mm is none
+  }
+}
