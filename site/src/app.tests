@@ -1,6 +1,7 @@
 import test_tabs { BrowserTab, css, open_tab, wait }
 import ./rules/faults { faults_of }
 import ./rules/machine { Part, Section }
+import ./rules/settings { standard }
 
 with test_tabs
 
@@ -42,7 +43,7 @@ test "on a phone, any part that's left alone is in sight with its label" {
   tab.resize(390, 800)
   var hidden = List<Part>()
   for part in Part.all {
-    signs = faults_of(part)[0].signs.reversed().map(sign => "{sign.name}").join(".")
+    signs = faults_of(part, standard)[0].signs.reversed().map(sign => "{sign.name}").join(".")
     tab.visit("/?answers={signs}.{part.turn_mm else 1}-0-1")
     wait(1s)
     expect tab.texts(css(".label:not(.out) b")) == [part.label]

@@ -2,13 +2,14 @@
 // nothing, and a link can be handed to the next shift.
 import router
 import ./rules/choosing
-import ./rules/faults { Fault, faults_of, known_faults }
+import ./rules/faults { Fault, faults_of, faults_under }
 import ./rules/link
 import ./rules/machine { Part }
 import ./rules/notes { Notes }
 import ./rules/questions { Answer, Question, Reading }
 import ./rules/recheck
 import ./rules/samples
+import ./rules/settings { Settings, standard }
 import ./rules/suspects { dismissal, parts_of, remaining }
 import ./words
 
@@ -34,25 +35,27 @@ pub live latest_reading: Reading? = if @sample_number is none and @typed is not 
 // This is a question that the person has picked, in place of the one that the key would ask.
 pub live picked_question = Question.from_name(router.query("ask") else "")
 
-pub live suspects = remaining(known_faults, @notes.answers)
+pub live machine: Settings = standard
+pub live all_faults = faults_under(@machine)
+pub live suspects = remaining(@all_faults, @notes.answers)
 pub live suspect_parts = parts_of(@suspects)
 pub live open_question: Question? = @picked_question else choosing.next_question(@suspects, @notes)
 
 // These are the answers to recheck, and there are none while anything fits.
 pub live doubts: List<List<Answer>> = if @suspects.is_empty() {
-  recheck.doubts(known_faults, @notes.answers)
+  recheck.doubts(@all_faults, @notes.answers)
 } else {
   []
 }
 
 // The suspects that there would be with this answer, in place of any other to its question.
 pub fn suspects_after(answer: Answer) -> List<Fault> {
-  remaining(known_faults, @notes.after(answer).answers)
+  remaining(@all_faults, @notes.after(answer).answers)
 }
 
 // Why the part has been ruled out, or none while it's a suspect.
 pub fn reason_against(part: Part) -> Text? {
-  found = try dismissal(faults_of(part), @notes.answers)
+  found = try dismissal(faults_of(part, @machine), @notes.answers)
   words.reason(found.last_faults, found.answer)
 }
 

@@ -2,8 +2,14 @@
 import ./rules/faults { Fault }
 import ./rules/machine { Part }
 import ./rules/questions { Answer, Question, Reading, Sign }
+import ./rules/settings { Range }
 
 pub fn millimeters(length: Int) -> Text { "{length.with_commas()} mm" }
+
+pub fn extent(range: Range) -> Text {
+  if range.low_mm == range.high_mm { return millimeters(range.low_mm) }
+  "{range.low_mm.with_commas()} to {millimeters(range.high_mm)}"
+}
 
 pub fn parts(count: Int) -> Text { count.with_noun("part", "parts") }
 
@@ -147,8 +153,8 @@ pub fn reason(faults: [Fault], answer: Answer) -> Text {
 
 fn spacing_reason(faults: [Fault], tape: Reading) -> Text {
   for fault in faults {
-    spacing_mm = fault.spacing_mm() else continue
-    return "Too {if tape.miss_mm(spacing_mm) > 0 { "big" } else { "small" }}: {size_of(fault.part)}"
+    range = fault.spacing() else continue
+    return "Too {if tape.miss_mm(range) > 0 { "big" } else { "small" }}: {size_of(fault.part)}"
   }
 
   "Wouldn’t repeat"

@@ -11,7 +11,8 @@ const shares = 6
 const stray_distance_mm = 1
 
 // The answers that someone could give if this were the fault. The tape has the usual tolerance, and
-// reads either right or as far off as that allows. An unbroken mark has nothing to measure.
+// reads either the range's middle or as far outside it as that allows. An unbroken mark has nothing
+// to measure.
 fn likely_answers(culprit: Fault, question: Question) -> List<Answer> {
   claim every answer: Answer {
     result.has(answer) == (answer.question() == question and is_likely(culprit, answer))
@@ -24,11 +25,11 @@ fn likely_answers(culprit: Fault, question: Question) -> List<Answer> {
   }
 
   if culprit.signs.has(:scattered) { return [usual_reading(stray_distance_mm)] }
-  spacing_mm = culprit.spacing_mm() else return []
+  range = culprit.spacing() else return []
   [
-    usual_reading(spacing_mm - usual_tolerance_mm),
-    usual_reading(spacing_mm),
-    usual_reading(spacing_mm + usual_tolerance_mm),
+    usual_reading(range.low_mm - usual_tolerance_mm),
+    usual_reading((range.low_mm + range.high_mm) / 2),
+    usual_reading(range.high_mm + usual_tolerance_mm),
   ]
 }
 
@@ -45,7 +46,10 @@ spec fn is_likely(culprit: Fault, answer: Answer) -> Bool {
 
 spec fn is_likely_distance(culprit: Fault, distance_mm: Int) -> Bool {
   if culprit.signs.has(:scattered) { return distance_mm == stray_distance_mm }
-  culprit.spacing_mm() is some(mm) and (distance_mm - mm) is -20 | 0 | 20
+  range = culprit.spacing() else return false
+  distance_mm == range.low_mm - 20
+    or (range.low_mm + range.high_mm - 2 * distance_mm) is 0 | 1
+    or distance_mm == range.high_mm + 20
 }
 
 // Whether the answer is true of one suspect, and would rule out another.
@@ -100,8 +104,9 @@ proof fn likely_answers_decide(question: Question, suspects: [Fault]) {
   prove every culprit in suspects {
     if culprit.signs.has(:scattered) {
       is_likely(culprit, usual_reading(stray_distance_mm))
-    } else if culprit.spacing_mm() is some(mm) {
-      is_likely(culprit, usual_reading(mm - 20)) and is_likely(culprit, usual_reading(mm + 20))
+    } else if culprit.spacing() is some(range) {
+      is_likely(culprit, usual_reading(range.low_mm - 20))
+        and is_likely(culprit, usual_reading(range.high_mm + 20))
     }
   }
 }
@@ -176,14 +181,15 @@ pub proof fn every_tiebreaker_can_help(suspects: [Fault], notes: Notes, question
 // asked, and those that got "can't tell" and could separate its faults.
 pub fn confirmations(suspects: [Fault], notes: Notes) -> List<Question> {
   claim every question: Question {
-    result.has(question) == if notes.answer_to(question) is none {
-      question != :spacing or any fault in suspects { fault.spacing_mm() is not none }
-    } else {
-      notes.answers.has(:cant_tell(question)) and is_worth_asking(question, suspects)
-    }
+    result.has(question)
+      == if notes.answer_to(question) is none {
+        question != :spacing or any fault in suspects { fault.spacing() is not none }
+      } else {
+        notes.answers.has(:cant_tell(question)) and is_worth_asking(question, suspects)
+      }
   }
 
-  can_measure = suspects.any(fault => fault.spacing_mm() is not none)
+  can_measure = suspects.any(fault => fault.spacing() is not none)
   Question.all.filter(question => match notes.answer_to(question) {
     none => question != :spacing or can_measure
     some(:cant_tell(_)) => split(question, suspects) > 0

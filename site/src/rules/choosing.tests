@@ -1,5 +1,7 @@
-import ./faults { known_faults }
+import ./faults { faults_under, known_faults }
+import ./helpers { stretching }
 import ./recheck { doubts }
+import ./settings { Setting, Settings }
 import ./suspects { remaining }
 
 fn asked_after(answers: [Answer]) -> Question? {
@@ -56,6 +58,45 @@ test "the average agrees with a plain sum of chances" (numbers: [FaultNumber], q
   }
 
   expect average_ruled_out(question, suspects).is_near(expected, 0.000001)
+}
+
+test "the tape is taken to read a range's middle, or 20 mm outside either end" {
+  // The top felt's range is 21,440 to 21,548, and the bottom felt's 21,380 to 21,487. Of 21,420,
+  // 21,494 and 21,568 only the last clears the other felt, and of 21,360, 21,433 and 21,507 only
+  // the first.
+  felts = remaining(faults_under(stretching), [:saw(:repeats), usual_reading(21_460)])
+  expect likely_answers(felts[1], :spacing)
+    == [usual_reading(21_360), usual_reading(21_433), usual_reading(21_507)]
+  expect average_ruled_out(:spacing, felts).is_near(1.0 / 3.0, 0.000001)
+}
+
+test "under any settings, a true reading of a stretched sheet ends with the culprit" (
+  chosen: [Setting],
+  number: FaultNumber,
+  share: u8,
+) {
+  machine = Settings.of(chosen)
+  all = faults_under(machine)
+  culprit = all[number]
+  stretch = machine.stretch(culprit.part.section)
+  tenths = F64(stretch.least) + F64(stretch.most - stretch.least) * F64(share) / 255.0
+  real_mm = 3.0 * F64(machine.size_mm(culprit.part) else 700) * (1.0 + tenths / 1_000.0)
+  tape = Reading { distance_mm: real_mm.round().to_int_clamped(), tolerance_mm: 1, gaps: 3 }
+
+  var notes = Notes()
+  while next_question(remaining(all, notes.answers), notes) is some(question) {
+    notes.record(
+      if question != :spacing {
+        :saw(culprit.signs_for(question)[0])
+      } else if culprit.signs.has(:unbroken) {
+        :cant_tell(:spacing)
+      } else {
+        :measured(tape)
+      }
+    )
+  }
+
+  expect remaining(all, notes.answers).has(culprit)
 }
 
 test "a sign that a fault lists twice is no likelier for it" {

@@ -1,14 +1,16 @@
 // Everything that's known to go wrong on this machine.
 import ./machine { Part }
 import ./questions { Question, Sign }
+import ./settings { Range, Settings, standard }
 
 // `signs` has every sign that the fault can leave, so two for one question mean "either". `check`
-// is what to look for while the machine is still running.
-pub data Fault { part: Part, title: Text, signs: List<Sign>, check: Text }
+// is what to look for while the machine is still running. `range` is its part's, and comes from the
+// machine's settings.
+pub data Fault { part: Part, title: Text, signs: List<Sign>, check: Text, range: Range? = none }
 
 // How far apart the fault's marks are, or none if they don't repeat.
-pub fn Fault.spacing_mm(self) -> u16? {
-  if @signs.has(:repeats) { @part.turn_mm } else { none }
+pub fn Fault.spacing(self) -> Range? {
+  if @signs.has(:repeats) { @range } else { none }
 }
 
 // Each comes once, even if the fault lists it twice.
@@ -16,16 +18,29 @@ pub fn Fault.signs_for(self, question: Question) -> List<Sign> {
   question.signs().filter(sign => @signs.has(sign))
 }
 
-pub fn faults_of(part: Part) -> List<Fault> {
-  claim not result.is_empty()
-  claim every fault: Fault {
-    result.has(fault) == (known_faults.has(fault) and fault.part == part)
+// Every known fault, as it would mark the sheet under these settings.
+pub fn faults_under(settings: Settings) -> List<Fault> {
+  claim every fault in result { fault.range == settings.range(fault.part) }
+  claim every listed in catalog {
+    result.has(Fault { ..listed, range: settings.range(listed.part) })
   }
 
-  known_faults.filter(fault => fault.part == part)
+  catalog.map(listed => Fault { ..listed, range: settings.range(listed.part) })
 }
 
-pub const known_faults: List<Fault> = [
+pub fn faults_of(part: Part, settings: Settings) -> List<Fault> {
+  claim not result.is_empty()
+  claim every fault: Fault {
+    result.has(fault) == (faults_under(settings).has(fault) and fault.part == part)
+  }
+
+  faults_under(settings).filter(fault => fault.part == part)
+}
+
+// These are the faults on the standard machine.
+pub const known_faults = faults_under(standard)
+
+const catalog: List<Fault> = [
   Fault {
     part: :headbox,
     title: "Slime breaking loose",

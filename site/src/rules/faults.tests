@@ -1,5 +1,5 @@
 test "every part has a fault, and no two of its faults share a title" {
-  faults = faults_of(each(Part.all))
+  faults = faults_of(each(Part.all), standard)
   expect not faults.is_empty()
   expect Set.of(faults.map(fault => fault.title)).size == faults.size
 }
@@ -11,7 +11,7 @@ test "every fault has an answer to every question" {
   }
 
   expect fault.signs_for(:rhythm).size == 1
-  expect fault.signs.has(:repeats) == (fault.spacing_mm() is not none)
+  expect fault.signs.has(:repeats) == (fault.spacing() is not none)
 }
 
 test "a hole can be seen from both faces, so saying so can't clear a part that makes one" {

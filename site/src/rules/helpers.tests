@@ -1,4 +1,4 @@
-import ./settings { Settings, Stretch }
+import ./settings { Range, Settings, Spacing, Stretch }
 
 // The standard sizes, with a sheet that stretches most from the wet end.
 pub const stretching = Settings.of([
@@ -6,3 +6,5 @@ pub const stretching = Settings.of([
   :stretch(:pressing, Stretch { least: 10, most: 20 }),
   :stretch(:drying, Stretch { least: 0, most: 5 }),
 ])
+
+pub fn exactly(mm: Spacing) -> Range { Range { low_mm: mm, high_mm: mm } }

@@ -3,9 +3,10 @@ import ./faults { Fault }
 import ./machine { Part }
 import ./notes { Notes }
 import ./questions { Reading }
+import ./settings { Range }
 import ./suspects { is_true_of, parts_of, remaining, repeats_within }
 
-pub data Comparison { key part: Part, miss_mm: Int, fits: Bool }
+pub data Comparison { key part: Part, range: Range, miss_mm: Int, fits: Bool }
 
 // Every repeating part that the reading allows, and the next size down and up, smallest first.
 pub fn sizes_near(reading: Reading, faults: [Fault]) -> List<Comparison> {
@@ -15,13 +16,18 @@ pub fn sizes_near(reading: Reading, faults: [Fault]) -> List<Comparison> {
   }
 
   claim every size in result {
-    size.part.turn_mm is some(turn_mm)
-      and size.miss_mm == turn_mm * reading.gaps - reading.distance_mm
+    (any fault in faults { fault.part == size.part and fault.spacing() == size.range })
+      and size.miss_mm == to_nearer_end(reading, size.range)
       and size.fits == (size.miss_mm.abs() <= reading.tolerance_mm)
   }
 
-  repeating = parts_of(faults.filter(fault => fault.spacing_mm() is not none))
-  all = repeating.filter_map(part => compare(part, reading)).sorted_by(it => it.miss_mm)
+  var all = List<Comparison>()
+  for fault in faults {
+    size = compare(fault, reading) else continue
+    if not all.has(size) { all.push(size) }
+  }
+
+  all.sort_by(it => (it.miss_mm, it.range.low_mm))
   prove every fault in faults {
     if repeats_within(fault, reading) { says_fits(all, fault.part) }
   }
@@ -31,9 +37,20 @@ pub fn sizes_near(reading: Reading, faults: [Fault]) -> List<Comparison> {
   all.filter(it => it.fits or it.miss_mm == next_down or it.miss_mm == next_up)
 }
 
-fn compare(part: Part, reading: Reading) -> Comparison? {
-  turn_mm = try part.turn_mm
-  Comparison { part, miss_mm: reading.miss_mm(turn_mm), fits: reading.allows(turn_mm) }
+fn compare(fault: Fault, reading: Reading) -> Comparison? {
+  range = try fault.spacing()
+  Comparison {
+    part: fault.part,
+    range,
+    miss_mm: reading.miss_mm(range),
+    fits: reading.allows(range),
+  }
+}
+
+spec fn to_nearer_end(reading: Reading, range: Range) -> Int {
+  to_low = range.low_mm * reading.gaps - reading.distance_mm
+  to_high = range.high_mm * reading.gaps - reading.distance_mm
+  if to_low > 0 { to_low } else if to_high < 0 { to_high } else { 0 }
 }
 
 spec fn says_fits(sizes: [Comparison], part: Part) -> Bool {

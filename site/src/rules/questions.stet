@@ -1,4 +1,5 @@
 // What the key can ask, and what can be answered.
+import ./settings { Range }
 
 pub type Question = rhythm | spacing | shape | face | surface | light | track
 
@@ -40,13 +41,18 @@ pub data Reading {
   gaps: Gaps = 1,
 }
 
-// How much further the tape would have read for a part of this size. It's negative for less far.
-pub fn Reading.miss_mm(self, turn_mm: u16) -> Int { Int(turn_mm) * @gaps - @distance_mm }
+// How much further the tape would have had to read to reach the range's nearer end. It's negative
+// for less far, and 0 inside the range.
+pub fn Reading.miss_mm(self, range: Range) -> Int {
+  @distance_mm.clamp(range.low_mm * @gaps, range.high_mm * @gaps) - @distance_mm
+}
 
-pub fn Reading.allows(self, turn_mm: u16) -> Bool {
-  claim result == (@distance_mm - @tolerance_mm <= turn_mm * @gaps <= @distance_mm + @tolerance_mm)
+pub fn Reading.allows(self, range: Range) -> Bool {
+  claim result
+    == (range.low_mm * @gaps <= @distance_mm + @tolerance_mm
+      and @distance_mm - @tolerance_mm <= range.high_mm * @gaps)
 
-  @miss_mm(turn_mm).abs() <= @tolerance_mm
+  @miss_mm(range).abs() <= @tolerance_mm
 }
 
 pub type Answer = saw(Sign) | measured(Reading) | cant_tell(Question)
@@ -57,16 +63,4 @@ pub fn Answer.question(self) -> Question {
     :measured(_) => :spacing
     :cant_tell(question) => question
   }
-}
-
-test "both ends of the tolerance count" {
-  reading = Reading { distance_mm: 2_830, tolerance_mm: 20 }
-  expect reading.allows(2_810) and reading.allows(2_850)
-  expect not reading.allows(2_809) and not reading.allows(2_851)
-}
-
-test "four gaps leave a quarter of the tolerance for each" {
-  reading = Reading { distance_mm: 11_320, tolerance_mm: 20, gaps: 4 }
-  expect reading.allows(2_825) and reading.allows(2_835)
-  expect not reading.allows(2_824) and not reading.allows(2_836)
 }

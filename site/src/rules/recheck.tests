@@ -1,4 +1,5 @@
-import ./faults { known_faults }
+import ./faults { faults_under, known_faults }
+import ./helpers { stretching }
 import ./notes { Notes }
 import ./questions { Sign }
 
@@ -37,7 +38,7 @@ test "a lone wrong sign is offered, and withdrawing it brings the culprit back" 
   culprit = each(known_faults)
   var truth = Notes()
   for sign in culprit.signs { truth.record(:saw(sign)) }
-  if culprit.spacing_mm() is some(spacing_mm) { truth.record(measured(spacing_mm)) }
+  if culprit.spacing() is some(range) { truth.record(measured(u16(range.low_mm))) }
 
   for sign in Sign.all.filter(it => not culprit.signs.has(it)) {
     answers = truth.after(:saw(sign)).answers
@@ -60,4 +61,11 @@ test "counting five marks as five gaps suggests four" {
 test "one faint mark in five suggests one more gap" {
   found = miscounts(Reading { distance_mm: 7_540, gaps: 3 }, known_faults)
   expect found == [Miscount { gaps: 4, parts: [:calender_roll] }]
+}
+
+test "a miscount is judged by the ranges" {
+  reading = Reading { distance_mm: 4_920 }
+  expect miscounts(reading, known_faults) == []
+  expect miscounts(reading, faults_under(stretching))
+    == [Miscount { gaps: 2, parts: [:breast_roll] }]
 }

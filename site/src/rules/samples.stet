@@ -2,6 +2,7 @@
 import ./machine { Part }
 import ./notes { Notes }
 import ./questions { Answer, Question, Reading, Sign }
+import ./settings { standard }
 
 // `signs` has one sign for each question. `tape` is laid from one clear mark to the next, and any
 // marks between those are faint.
@@ -58,7 +59,8 @@ pub fn Sample.misread(self, notes: Notes) -> List<Question> {
 fn Sample.bears_out(self, answer: Answer) -> Bool {
   match answer {
     :saw(sign) => @signs.has(sign)
-    :measured(reading) => @tape is not none and @culprit.turn_mm is some(mm) and reading.allows(mm)
+    :measured(reading) =>
+      @tape is not none and standard.range(@culprit) is some(range) and reading.allows(range)
     :cant_tell(_) => true
   }
 }

@@ -1,7 +1,8 @@
 // Which faults the answers leave under suspicion, and why a part has been ruled out.
-import ./faults { Fault, faults_of, known_faults }
+import ./faults { Fault, faults_of, faults_under }
 import ./machine { Part }
 import ./questions { Answer, Reading }
+import ./settings { Settings }
 
 pub fn fits(fault: Fault, answer: Answer) -> Bool {
   claim result == is_true_of(fault, answer)
@@ -15,7 +16,7 @@ pub fn fits(fault: Fault, answer: Answer) -> Bool {
 
 // Whether the fault repeats at a spacing that the reading allows.
 pub fn size_fits(fault: Fault, reading: Reading) -> Bool {
-  fault.spacing_mm() is some(spacing) and reading.allows(spacing)
+  fault.spacing() is some(spacing) and reading.allows(spacing)
 }
 
 // The faults that fit every answer. They keep their order, since a closer fit isn't a better one.
@@ -69,16 +70,17 @@ pub fn dismissal(faults: [Fault], answers: [Answer]) -> Dismissal? {
 }
 
 // A reason is worked out from one part's faults, and the suspects from all of them. They agree.
-pub proof fn a_part_has_a_reason_just_when_it_is_out(answers: [Answer], part: Part) {
-  claim (dismissal(faults_of(part), answers) is none)
-    == parts_of(remaining(known_faults, answers)).has(part)
+pub proof fn a_part_has_a_reason_just_when_it_is_out(
+  settings: Settings,
+  answers: [Answer],
+  part: Part,
+) {
+  spec suspects = remaining(faults_under(settings), answers)
+  claim (dismissal(faults_of(part, settings), answers) is none) == parts_of(suspects).has(part)
 
-  spec left = remaining(faults_of(part), answers)
-  prove if left.first() is some(fault) {
-    fault.part == part and remaining(known_faults, answers).has(fault)
-  }
-
-  prove every fault in remaining(known_faults, answers) { fault.part != part or left.has(fault) }
+  spec left = remaining(faults_of(part, settings), answers)
+  prove if left.first() is some(fault) { fault.part == part and suspects.has(fault) }
+  prove every fault in suspects { fault.part != part or left.has(fault) }
 }
 
 pub proof fn cant_tell_eliminates_nothing(faults: [Fault], answers: [Answer], at: Size) {
@@ -106,6 +108,30 @@ pub proof fn true_answers_keep_the_culprit(faults: [Fault], answers: [Answer], c
   claim parts_of(remaining(faults, answers)).has(culprit.part)
 }
 
+// The same harm, told from the paper and without ranges. The marks are really `length / scale` mm
+// apart in all, which can be any fraction. That's the part's size for each gap, with a stretch
+// that's within the settings, and the tape is off by no more than its tolerance.
+pub proof fn a_stretch_within_the_settings_keeps_the_culprit(
+  settings: Settings,
+  answers: [Answer],
+  culprit: Fault,
+  tape: Reading,
+  length: Int,
+  scale: Int,
+) {
+  spec stretch = settings.stretch(culprit.part.section)
+
+  require faults_under(settings).has(culprit) and culprit.signs.has(:repeats) and scale > 0
+  require settings.size_mm(culprit.part) is some(size_mm)
+    and size_mm * (1_000 + stretch.least) * tape.gaps * scale <= 1_000 * length
+    and 1_000 * length <= size_mm * (1_000 + stretch.most) * tape.gaps * scale
+  require (tape.distance_mm - tape.tolerance_mm) * scale <= length
+  require length <= (tape.distance_mm + tape.tolerance_mm) * scale
+  require every answer in answers { answer == :measured(tape) or is_true_of(culprit, answer) }
+
+  claim parts_of(remaining(faults_under(settings), answers)).has(culprit.part)
+}
+
 // Whether someone could truthfully give this answer about the culprit's marks.
 pub spec fn is_true_of(culprit: Fault, answer: Answer) -> Bool {
   match answer {
@@ -122,7 +148,8 @@ spec fn could_read(fault: Fault, tape: Reading) -> Bool {
 }
 
 pub spec fn repeats_within(fault: Fault, tape: Reading) -> Bool {
-  turn_mm = fault.part.turn_mm else return false
-  error = tape.distance_mm - tape.gaps * turn_mm
-  fault.signs.has(:repeats) and -tape.tolerance_mm <= error <= tape.tolerance_mm
+  range = fault.range else return false
+  fault.signs.has(:repeats)
+    and range.low_mm * tape.gaps <= tape.distance_mm + tape.tolerance_mm
+    and tape.distance_mm - tape.tolerance_mm <= range.high_mm * tape.gaps
 }

@@ -1,4 +1,7 @@
+import ./faults { known_faults }
+import ./helpers { stretching }
 import ./questions { Question }
+import ./settings { standard }
 
 fn parts_after(answers: [Answer]) -> List<Part> { parts_of(remaining(known_faults, answers)) }
 
@@ -29,9 +32,22 @@ test "one fault has to fit all of the answers" {
 }
 
 test "a part is dismissed by the answer that takes its last fault" {
-  headbox = faults_of(:headbox)
+  headbox = faults_of(:headbox, standard)
   expect dismissal(headbox, [:saw(:scattered)]) is none
 
   answers: List<Answer> = [:saw(:scattered), :saw(:dent), :saw(:top)]
   expect dismissal(headbox, answers) == Dismissal { answer: :saw(:dent), last_faults: [headbox[0]] }
+}
+
+test "a measurement fits a range up to the very end of its tolerance" {
+  (distance_mm, gaps, kept) = each(
+    (2_460, 1, "breast_roll"),
+    (2_427, 1, "breast_roll king_roll"),
+    (2_426, 1, "king_roll"),
+    (9_908, 4, "breast_roll"),
+    (9_909, 4, ""),
+  )
+  answers: List<Answer> = [:saw(:repeats), :measured(Reading { distance_mm, gaps })]
+  parts = parts_of(remaining(faults_under(stretching), answers))
+  expect parts.map(part => "{part.name}").join(" ") == kept
 }

@@ -1,6 +1,6 @@
 // What to recheck when no fault fits the answers.
 import ../inquiry
-import ../rules/faults { Fault, known_faults }
+import ../rules/faults { Fault }
 import ../rules/questions { Answer, Reading }
 import ../rules/recheck
 import ../rules/suspects { parts_of }
@@ -20,7 +20,7 @@ pub view NoFit() {
 }
 
 view Doubt(doubted: [Answer], is_first: Bool) {
-  revived = recheck.fit_without(doubted, known_faults, inquiry.notes.answers)
+  revived = recheck.fit_without(doubted, inquiry.all_faults, inquiry.notes.answers)
 
   <li>
     <p class="aside">

@@ -20,7 +20,7 @@ pub view PartCard(part: Part, on.close) {
       </button>
     </header>
     <p class="advice">{job(part)}</p>
-    for fault in faults_of(part) key fault.title { <FaultEntry fault={fault}/> }
+    for fault in faults_of(part, inquiry.machine) key fault.title { <FaultEntry fault={fault}/> }
   </dialog.Dialog>
 }
 
@@ -52,9 +52,7 @@ view Trait(fault: Fault, question: Question) {
 }
 
 fn expected(fault: Fault, question: Question) -> Text {
-  if question == :spacing {
-    return fault.spacing_mm().map(mm => words.millimeters(mm)) else "none"
-  }
+  if question == :spacing { return fault.spacing().map(words.extent) else "none" }
 
   words.listed(fault.signs_for(question).map(sign => words.choice(sign).lower_ascii()), "or")
 }
