@@ -17,7 +17,13 @@ view Page() {
       } else {
         <button class="small" on.click={inquiry.stop_practicing()}>"Stop practicing"</button>
       }
+      if not inquiry.machine.is_standard() { <span class="badge">"Not standard"</span> }
     </header>
+    if inquiry.linked.is_damaged {
+      <p class="damaged" role="alert">
+        "A setting in this link couldn’t be read, so it’s taken as standard."
+      </p>
+    }
     <Figure/>
     <Overview/>
     <div class="desk">
@@ -46,13 +52,13 @@ view SmallPrint() {
     </p>
     <p class="aside">
       <b>"This machine is invented. "</b>
-      "So are its faults, and its sheet never stretches, as a real one does by a few percent. "
+      "So are its faults. A real sheet stretches by a few percent, so give that in Machine settings. "
       "On a running machine, look only from outside the guards."
     </p>
     <p class="aside">
       <b>"Handing over? "</b>
-      "Your answers are in this page’s address. Send the link, and the next shift starts where "
-      "you left off."
+      "Your answers and settings are in this page’s address. Send the link, and the next shift "
+      "starts where you left off."
     </p>
   </footer>
 }

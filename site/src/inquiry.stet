@@ -10,6 +10,7 @@ import ./rules/questions { Answer, Question, Reading }
 import ./rules/recheck
 import ./rules/samples
 import ./rules/settings { Settings, standard }
+import ./rules/settings_link
 import ./rules/suspects { dismissal, parts_of, remaining }
 import ./words
 
@@ -17,6 +18,12 @@ pub type SampleNumber = Int where 1 <= it <= samples.all.size
 
 pub live sample_number = SampleNumber.of(router.query("strip")?.to_int() else 0)
 pub live notes = link.read(router.query("answers") else "")
+
+pub live linked = settings_link.read(router.query("settings") else "")
+
+// These are the settings that the answers are judged by. A practice strip comes from the standard
+// machine, and the person's own settings wait in the address meanwhile.
+pub live machine: Settings = if @sample_number is none { @linked.settings } else { standard }
 
 // The real strip's answers wait here while a practice strip is on the table.
 live set_aside = link.read(router.query("aside") else "")
@@ -35,7 +42,6 @@ pub live latest_reading: Reading? = if @sample_number is none and @typed is not 
 // This is a question that the person has picked, in place of the one that the key would ask.
 pub live picked_question = Question.from_name(router.query("ask") else "")
 
-pub live machine: Settings = standard
 pub live all_faults = faults_under(@machine)
 pub live suspects = remaining(@all_faults, @notes.answers)
 pub live suspect_parts = parts_of(@suspects)
@@ -56,7 +62,7 @@ pub fn suspects_after(answer: Answer) -> List<Fault> {
 // Why the part has been ruled out, or none while it's a suspect.
 pub fn reason_against(part: Part) -> Text? {
   found = try dismissal(faults_of(part, @machine), @notes.answers)
-  words.reason(found.last_faults, found.answer)
+  words.reason(found.last_faults, found.answer, @machine)
 }
 
 pub fn give(answer: Answer) { settle(answer.question(), @notes.after(answer)) }
@@ -117,6 +123,10 @@ fn address_for(next: Notes, unused: Reading?, ask: Question?, strip: SampleNumbe
     fields.push("strip={number}")
     real = if @sample_number is none { @notes } else { @set_aside }
     if not real.answers.is_empty() { fields.push("aside={link.write(real)}") }
+  }
+
+  if not @linked.settings.is_standard() {
+    fields.push("settings={settings_link.write(@linked.settings)}")
   }
 
   address = if fields.is_empty() { "/" } else { "/?{fields.join("&")}" }

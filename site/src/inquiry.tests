@@ -48,3 +48,21 @@ test "a link hands on all seven answers in order, with the picked question and t
   expect next_shift.is_visible("Is it a hole, a dent or a streak?")
   expect next_shift.is_visible("Practice strip 2 of 6")
 }
+
+test "a setting that can't be read is taken as standard, and the page says so" {
+  tab = open_tab("/?answers=repeats.2843-5-1&settings=smooth_roll-29.forming-25_35")
+  expect tab.texts(css("#stage h2")) == ["It’s probably the smooth roll"]
+  expect tab.texts(css("#label-dandy_roll span")) == ["Too big: 2,897 to 2,926 mm"]
+  expect tab.texts(css(".damaged"))
+    == ["A setting in this link couldn’t be read, so it’s taken as standard."]
+  expect open_tab("/?settings=forming-25_35").count(css(".damaged")) == 0
+}
+
+test "settings stay in the address at every step, and outlast Start over" {
+  tab = open_tab("/?settings=wire-14000")
+  tab.click("Evenly spaced")
+  tab.type("Distance, mm", "14000")
+  expect tab.address() == "/?answers=repeats&typed=14000-20-1&settings=wire-14000"
+  tab.click("Start over")
+  expect tab.address() == "/?settings=wire-14000"
+}

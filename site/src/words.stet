@@ -2,13 +2,19 @@
 import ./rules/faults { Fault }
 import ./rules/machine { Part }
 import ./rules/questions { Answer, Question, Reading, Sign }
-import ./rules/settings { Range }
+import ./rules/settings { Range, Settings, Stretch, percent }
 
 pub fn millimeters(length: Int) -> Text { "{length.with_commas()} mm" }
 
 pub fn extent(range: Range) -> Text {
   if range.low_mm == range.high_mm { return millimeters(range.low_mm) }
   "{range.low_mm.with_commas()} to {millimeters(range.high_mm)}"
+}
+
+pub fn stretch(given: Stretch) -> Text {
+  if given == Stretch {} { return "no stretch" }
+  if given.least == given.most { return "{percent(given.most)}% stretch" }
+  "{percent(given.least)}% to {percent(given.most)}% stretch"
 }
 
 pub fn parts(count: Int) -> Text { count.with_noun("part", "parts") }
@@ -28,8 +34,8 @@ pub fn named(group: [Part]) -> Text {
   listed(group.map(part => "the {name(part)}"), "and")
 }
 
-pub fn size_of(part: Part) -> Text {
-  turn_mm = part.turn_mm else return "Doesn’t turn"
+pub fn size_of(part: Part, settings: Settings) -> Text {
+  turn_mm = settings.size_mm(part) else return "Doesn’t turn"
   "{millimeters(turn_mm)} {if part.is_loop() { "loop" } else { "round" }}"
 }
 
@@ -138,8 +144,8 @@ table fragment(sign: Sign) -> Text {
 
 // Why these faults, which are all one part's, don't fit an answer. It says what they'd show
 // instead.
-pub fn reason(faults: [Fault], answer: Answer) -> Text {
-  if answer is :measured(tape) { return spacing_reason(faults, tape) }
+pub fn reason(faults: [Fault], answer: Answer, settings: Settings) -> Text {
+  if answer is :measured(tape) { return spacing_reason(faults, tape, settings) }
   signs = answer.question().signs().filter(sign => faults.any(fault => fault.signs.has(sign)))
   instead = listed(signs.map(fragment), "or")
   match answer.question() {
@@ -151,10 +157,13 @@ pub fn reason(faults: [Fault], answer: Answer) -> Text {
   }
 }
 
-fn spacing_reason(faults: [Fault], tape: Reading) -> Text {
+// Where the sheet doesn't stretch, a part's range is just its size.
+fn spacing_reason(faults: [Fault], tape: Reading, settings: Settings) -> Text {
   for fault in faults {
     range = fault.spacing() else continue
-    return "Too {if tape.miss_mm(range) > 0 { "big" } else { "small" }}: {size_of(fault.part)}"
+    is_stretched = settings.stretch(fault.part.section) != Stretch {}
+    instead = if is_stretched { extent(range) } else { size_of(fault.part, settings) }
+    return "Too {if tape.miss_mm(range) > 0 { "big" } else { "small" }}: {instead}"
   }
 
   "Wouldn’t repeat"

@@ -6,6 +6,10 @@ pub type Turn = Int where 300 <= it <= 50_000
 // A stretch is counted in tenths of a percent, so 25 is 2.5%.
 pub type Tenths = Int where -50 <= it <= 100
 
+pub type OnePlace = Decimal(1)
+
+pub fn percent(tenths: Tenths) -> OnePlace { OnePlace.units(tenths) }
+
 // How far the sheet stretches between a section and the finished paper.
 pub data Stretch { least: Tenths = 0, most: Tenths = 0 } where least <= most
 

@@ -3,6 +3,7 @@ import page
 import ../drawing/layout
 import ../inquiry
 import ../rules/machine { Part, Section }
+import ../rules/settings { Settings }
 import ../spotlight { Spotlight }
 import ../words
 import ./part_card { PartCard }
@@ -38,7 +39,7 @@ pub view Figure() {
       </div>
     </div>
     <figcaption>
-      <p>{caption(spotlight.current, not inquiry.suspects.is_empty())}</p>
+      <p>{caption(spotlight.current, inquiry.machine, not inquiry.suspects.is_empty())}</p>
       <button class="link" on.click={@is_paused = not @is_paused}>
         if @is_paused { "Run" } else { "Pause" }
       </button>
@@ -57,7 +58,7 @@ fn slide_to(parts: [Part]) {
   Window.scroll("scroller", (left - plate.x - slide_margin).to_int_clamped(), 0)
 }
 
-fn caption(current: Spotlight?, has_suspects: Bool) -> Text {
+fn caption(current: Spotlight?, settings: Settings, has_suspects: Bool) -> Text {
   shown = current else {
     standing = if has_suspects {
       "Parts in color are still suspects."
@@ -69,9 +70,9 @@ fn caption(current: Spotlight?, has_suspects: Bool) -> Text {
   }
 
   name = words.name(shown.part)
-  if shown.rhythm == :repeats and shown.part.turn_mm is some(turn_mm) {
+  if shown.rhythm == :repeats and settings.range(shown.part) is some(range) {
     opening = if shown.is_example { "For example, a" } else { "A" }
-    spacing = words.millimeters(turn_mm)
+    spacing = words.extent(range)
     "{opening} flaw on the {name} prints once a turn, so its marks are {spacing} apart."
   } else if shown.rhythm == :unbroken {
     "A fault at the {name} that never lets up draws one line, all the way to the reel."
@@ -112,6 +113,6 @@ view Label(part: Part, on.open) {
   >
     <b>{part.label}</b>
     if @reason is not none { <i class="sr-only">"Ruled out."</i> }
-    <span>{@reason else words.size_of(part)}</span>
+    <span>{@reason else words.size_of(part, inquiry.machine)}</span>
   </button>
 }

@@ -1,4 +1,5 @@
 import test_tabs { css, open_tab }
+import ./helpers { stretched }
 
 with test_tabs
 
@@ -99,4 +100,22 @@ test "the caption speaks of suspects only while there are some" {
   )
   expect open_tab("/?answers={answers}").texts(css("figcaption p"))
     == ["{standing} Press any part to see its faults."]
+}
+
+test "a label gives the size that's set, and the drawing keeps its shape" {
+  (usual, tab) = (open_tab("/"), open_tab("/?settings=granite_roll-5000.pressing-10_20"))
+  expect tab.texts(css("#label-granite_roll span")) == ["5,000 mm round"]
+  expect tab.has_text(css("figcaption"), "its marks are 5,050 to 5,100 mm apart")
+  body = css("[data-part=granite_roll] .body")
+  expect tab.attribute(body, "r") == usual.attribute(body, "r")
+  expect tab.is_visible("Not standard") and not usual.is_visible("Not standard")
+}
+
+test "a part that the spacing rules out gives its range" {
+  tab = open_tab("/?answers=repeats.2426-20-1&{stretched}")
+  expect tab.texts(css("#label-dandy_roll span")) == ["Too big: 2,897 to 2,926 mm"]
+
+  // The roll itself is smaller than the reading.
+  expect tab.texts(css("#label-breast_roll span")) == ["Too big: 2,447 to 2,472 mm"]
+  expect tab.texts(css("#label-calender_roll span")) == ["Too small: 1,885 mm round"]
 }

@@ -1,5 +1,5 @@
 import test_tabs { css, open_tab }
-import ./helpers { heading, suspects_shown }
+import ./helpers { heading, stretched, suspects_shown }
 
 with test_tabs
 
@@ -80,4 +80,15 @@ test "a miscount isn't suggested for a part that the other answers rule out" {
   tab = open_tab("/?answers=repeats.rough.3770-20-1")
   expect tab.texts(css(".checks h3")) == ["Spacing: 3,770 ± 20 mm", "Rhythm: Evenly spaced"]
   expect tab.count(css(".miscount")) == 0
+}
+
+test "rechecks and miscounts follow the ranges" {
+  tab = open_tab("/?answers=repeats.4920-20-1&{stretched}")
+  expect heading(tab) == "Nothing on this machine fits"
+  expect tab.texts(css(".miscount"))
+    == ["Did you miss a faint mark? As 2 gaps, that distance fits the breast roll."]
+
+  tab.visit("/?answers=repeats.2460-20-1.hole&{stretched}")
+  expect tab.texts(css(".checks h3"))[0] == "Shape: A hole"
+  expect tab.texts(css(".revived"))[0] == "Without this answer, the breast roll would fit."
 }

@@ -12,8 +12,14 @@ pub view PartCard(part: Part, on.close) {
   <dialog.Dialog class="part-card" aria-label={part.label} on.close={on.close()}>
     <header>
       <div>
-        <p class="kicker">"{part.section.label} · {words.size_of(part)}"</p>
+        <p class="kicker">"{part.section.label} · {words.size_of(part, inquiry.machine)}"</p>
         <h2>{part.label}</h2>
+        if inquiry.machine.range(part) is some(range) {
+          stretch = inquiry.machine.stretch(part.section)
+          <p class="aside range">
+            "Marks come {words.extent(range)} apart, with {words.stretch(stretch)}."
+          </p>
+        }
       </div>
       <button class="ghost icon" aria-label="Close" on.click={on.close()}>
         <Icon name={icons.x}/>

@@ -1,4 +1,5 @@
 import test_tabs { css, open_tab }
+import ./helpers { stretched }
 
 with test_tabs
 
@@ -22,4 +23,22 @@ test "looking at a part doesn't lose a half-typed measurement" {
   expect tab.texts(css("dialog h2")) == ["King roll"]
   tab.press("escape")
   expect tab.value("Distance, mm") == "28"
+}
+
+test "a part's card shows its size and its range" {
+  tab = open_tab("/?answers=repeats.2460-20-1&{stretched}")
+  tab.click(css("#label-breast_roll"))
+  expect tab.is_visible("Forming · 2,388 mm round")
+  expect tab.is_visible("Marks come 2,447 to 2,472 mm apart, with 2.5% to 3.5% stretch.")
+  expect tab.texts(css(".suspect dd"))[1] == "2,447 to 2,472 mm" and tab.count(css(".clash")) == 0
+}
+
+test "a card words a single stretch, and none" {
+  (address, line) = each(
+    ("/?settings=drying--10_-10", "Marks come 4,664 to 4,665 mm apart, with -1.0% stretch."),
+    ("/", "Marks come 4,712 mm apart, with no stretch."),
+  )
+  tab = open_tab(address)
+  tab.click(css("#label-top_dryers"))
+  expect tab.is_visible(line)
 }

@@ -1,5 +1,5 @@
 import test_tabs { css, open_tab }
-import ./helpers { heading }
+import ./helpers { heading, stretched }
 
 with test_tabs
 
@@ -100,4 +100,22 @@ test "what's printed on a strip, and what's read out, is true of its culprit" {
     expect (figures[0] - Int(turn_mm) * tape.gaps).abs() <= (figures.get(1) else 0)
     expect (tab.attribute(css(".strip"), "aria-label") else "").contains(printed)
   }
+}
+
+test "a practice strip uses the standard machine, and the settings come back afterwards" {
+  tab = open_tab("/?answers=repeats.2460-20-1&{stretched}")
+  tab.click("Try a practice strip")
+  expect not tab.is_visible("Not standard")
+  tab.click("Evenly spaced")
+  tab.type("Distance, mm", "2,830")
+  tab.click("Use this measurement")
+  tab.click("Paler")
+  tab.press_in("The underside", "enter")
+  expect tab.is_visible("Solved. It was the smooth roll.")
+
+  tab.reload()
+  tab.click("Stop practicing")
+  expect heading(tab) == "It’s probably the breast roll" and tab.is_visible("Not standard")
+  tab.click("Start over")
+  expect tab.address() == "/?{stretched}"
 }

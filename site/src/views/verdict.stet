@@ -50,7 +50,9 @@ view Checks() {
   <ul class="checks">
     for fault in inquiry.suspects key (fault.part, fault.title) {
       <li>
-        <p class="aside"><b>{fault.part.label}</b> " · {words.size_of(fault.part)}"</p>
+        <p class="aside">
+          <b>{fault.part.label}</b> " · {words.size_of(fault.part, inquiry.machine)}"
+        </p>
         <h3>{fault.title}</h3>
         <p>{fault.check}</p>
       </li>
