@@ -23,5 +23,5 @@ svg { display: block; width: 100%; fill: none }
 rect { fill: var(--tint) }
 path, circle { stroke: currentColor; stroke-width: 1.2 }
 .axis { stroke: var(--soft-ink); stroke-width: 0.5 }
-circle { fill: var(--sheet) }
-.fits circle { fill: currentColor }
+circle, .range { fill: var(--sheet) }
+.fits circle, .fits .range { fill: currentColor }

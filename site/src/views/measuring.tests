@@ -1,5 +1,5 @@
 import test_tabs { css, open_tab }
-import ./helpers { heading, suspects_shown }
+import ./helpers { heading, stretched, suspects_shown }
 
 with test_tabs
 
@@ -156,4 +156,20 @@ test "figures typed for a practice strip aren't left in the real strip's form" {
   tab.type("Distance, mm", "2830")
   tab.click("Stop practicing")
   expect tab.value("Distance, mm") == real
+}
+
+test "the gauge draws a range, and counts from its nearer end" {
+  // The breast roll's range is 2,447 to 2,472, on a scale that ends 60 mm from the reading.
+  (distance, gaps, verdict, bar) = each(
+    ("2426", "1", "21 mm over", "M35.0 17v-8H76.7v8z"),
+    ("2460", "1", "Fits", "M-21.7 17v-8H20.0v8z"),
+    ("9909", "4", "21 mm under", "M-100 17l-5-4 5-4H-35.0v8z"),
+    ("9788", "4", "Fits", "M0.0 17v-8H100l5 4-5 4z"),
+  )
+  tab = open_tab("/?answers=repeats&{stretched}")
+  tab.type("Distance, mm", distance)
+  tab.type("Gaps spanned", gaps)
+  expect tab.texts(css(".gauge li:has(.range) b")) == ["Breast roll"]
+  expect tab.texts(css(".gauge li:has(.range) span")) == [verdict]
+  expect tab.attribute(css(".gauge .range"), "d") == bar
 }
