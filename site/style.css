@@ -39,6 +39,8 @@ h1, h2, h3 { margin: 0; font-family: var(--serif); font-weight: 700; line-height
 .masthead { display: flex; flex-wrap: wrap; align-items: baseline; gap: 0.3rem 1.5rem }
 .masthead h1 { font-size: clamp(1.7rem, 3vw, 2.4rem); letter-spacing: -0.015em }
 .masthead p { flex: 1 1 20rem; color: var(--soft-ink); font: 1.08rem/1.3 var(--serif) }
+.tools { display: flex; flex-wrap: wrap; align-items: center; gap: 0.3rem 0.4rem }
+.tools strong { font: italic 700 0.9rem var(--serif) }
 
 .damaged { margin-top: 0.5rem; padding-left: 0.5rem; border-left: 3px solid; font-size: 0.85rem; line-height: 1.25 }
 

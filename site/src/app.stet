@@ -5,6 +5,7 @@ import ./views/figure { Figure }
 import ./views/no_fit { NoFit }
 import ./views/overview { Overview }
 import ./views/practice { Practice }
+import ./views/settings_form { SettingsForm }
 import ./views/verdict { Verdict }
 
 view Page() {
@@ -12,12 +13,17 @@ view Page() {
     <header class="masthead">
       <h1>"Trace a Paper Defect"</h1>
       <p>"Follow a mark in the sheet back to the roll, felt or wire that probably made it."</p>
-      if inquiry.sample_number is none {
-        <button class="small" on.click={inquiry.next_sample()}>"Try a practice strip"</button>
-      } else {
-        <button class="small" on.click={inquiry.stop_practicing()}>"Stop practicing"</button>
-      }
-      if not inquiry.machine.is_standard() { <span class="badge">"Not standard"</span> }
+      <div class="tools">
+        if inquiry.sample_number is none {
+          <button class="small" on.click={inquiry.next_sample()}>"Try a practice strip"</button>
+        } else {
+          <button class="small" on.click={inquiry.stop_practicing()}>"Stop practicing"</button>
+        }
+        <button class="small" aria-haspopup="dialog" on.click={settings_form.open()}>
+          "Machine settings"
+        </button>
+        if not inquiry.machine.is_standard() { <strong>"Not standard"</strong> }
+      </div>
     </header>
     if inquiry.linked.is_damaged {
       <p class="damaged" role="alert">
@@ -40,6 +46,7 @@ view Page() {
       <Answers/>
     </div>
     <SmallPrint/>
+    if settings_form.is_open { <SettingsForm/> }
   </main>
 }
 

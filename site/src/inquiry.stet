@@ -69,7 +69,7 @@ pub fn give(answer: Answer) { settle(answer.question(), @notes.after(answer)) }
 
 pub fn keep_typed(reading: Reading?) {
   if @sample_number is none {
-    router.replace(address_for(@notes, reading, @picked_question, none))
+    router.replace(address_for(@notes, reading, @picked_question, none, @linked.settings))
   }
 }
 
@@ -95,6 +95,11 @@ pub fn next_sample() {
 
 pub fn stop_practicing() { move(@set_aside, @typed, none, none) }
 
+pub fn save_settings(chosen: Settings) {
+  router.step(address_for(@notes, @typed, @picked_question, @sample_number, chosen))
+  turn_to("stage")
+}
+
 // Moves on from a question. If that's the real strip's spacing, what was typed for it goes.
 fn settle(question: Question, next: Notes) {
   is_typed_done = question == :spacing and @sample_number is none
@@ -103,15 +108,23 @@ fn settle(question: Question, next: Notes) {
 
 fn move(next: Notes, unused: Reading?, ask: Question?, strip: SampleNumber?) {
   is_new_strip = strip is not none and strip != @sample_number
-  router.step(address_for(next, unused, ask, strip))
+  router.step(address_for(next, unused, ask, strip, @linked.settings))
+  turn_to(if is_new_strip { "practice" } else { "stage" })
+}
 
-  // The control that was pressed may be about to go, so the focus moves to what comes next.
-  next_id = if is_new_strip { "practice" } else { "stage" }
+// The control that was pressed may be about to go, so the focus moves to what comes next.
+fn turn_to(next_id: Str) {
   Window.focus(next_id)
   Window.scroll_into_view(next_id)
 }
 
-fn address_for(next: Notes, unused: Reading?, ask: Question?, strip: SampleNumber?) -> Href {
+fn address_for(
+  next: Notes,
+  unused: Reading?,
+  ask: Question?,
+  strip: SampleNumber?,
+  own: Settings,
+) -> Href {
   var fields = List<Text>()
   if not next.answers.is_empty() { fields.push("answers={link.write(next)}") }
   if unused is some(reading) {
@@ -125,9 +138,7 @@ fn address_for(next: Notes, unused: Reading?, ask: Question?, strip: SampleNumbe
     if not real.answers.is_empty() { fields.push("aside={link.write(real)}") }
   }
 
-  if not @linked.settings.is_standard() {
-    fields.push("settings={settings_link.write(@linked.settings)}")
-  }
+  if not own.is_standard() { fields.push("settings={settings_link.write(own)}") }
 
   address = if fields.is_empty() { "/" } else { "/?{fields.join("&")}" }
   Href.on_this_site(address) else panic("the address has only names and numbers")

@@ -9,3 +9,20 @@ pub fn heading(tab: BrowserTab) -> Text { tab.texts(css("#stage h2")).join("|") 
 
 // This is the part of an address that gives the standard sizes a sheet that stretches.
 pub const stretched = "settings=forming-25_35.pressing-10_20.drying-0_5"
+
+// Opens the settings, types each entry in the field with its label, and presses Save.
+pub fn save_settings(tab: BrowserTab, entries: [(Str, Str)]) {
+  tab.click("Machine settings")
+  for (field, entry) in entries { tab.type(field, entry) }
+  tab.click("Save")
+}
+
+pub fn save_stretched(tab: BrowserTab) {
+  save_settings(tab, [
+    ("Forming least stretch, %", "2.5"),
+    ("Forming most stretch, %", "3.5"),
+    ("Pressing least stretch, %", "1.0"),
+    ("Pressing most stretch, %", "2.0"),
+    ("Drying most stretch, %", "0.5"),
+  ])
+}

@@ -12,7 +12,7 @@ pub view NoFit() {
   <h2>"Nothing on this machine fits"</h2>
   <p class="advice">
     "No known fault leaves all of that, so an answer is probably off. "
-    "If they all hold up, the cause is one that this key doesn’t know."
+    "If they and the machine’s settings all hold up, the cause is one that this key doesn’t know."
   </p>
   <ul class="checks">
     for rank, doubted in inquiry.doubts key rank { <Doubt doubted={doubted} is_first={rank == 0}/> }
