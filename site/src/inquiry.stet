@@ -1,6 +1,7 @@
 // The state of the inquiry. All of it is in the address, so that Back undoes a step, a reload loses
 // nothing, and a link can be handed to the next shift.
 import router
+import storage
 import ./rules/choosing
 import ./rules/faults { Fault, faults_of, faults_under }
 import ./rules/link
@@ -24,6 +25,18 @@ pub live linked = settings_link.read(router.query("settings") else "")
 // These are the settings that the answers are judged by. A practice strip comes from the standard
 // machine, and the person's own settings wait in the address meanwhile.
 pub live machine: Settings = if @sample_number is none { @linked.settings } else { standard }
+
+// The settings that were last saved in this browser, written as they are in a link.
+live last_saved = storage.slot<Text>("settings", "")
+live remembered = settings_link.read(@last_saved.value).settings
+
+// The bare address takes them on as it opens. From then on only the address counts, so a save in
+// another tab doesn't change this one's case.
+task open_with_remembered_settings {
+  if not router.url.has('?') and not @remembered.is_standard() {
+    router.replace(address_for(Notes(), none, none, none, @remembered))
+  }
+}
 
 // The real strip's answers wait here while a practice strip is on the table.
 live set_aside = link.read(router.query("aside") else "")
@@ -96,6 +109,7 @@ pub fn next_sample() {
 pub fn stop_practicing() { move(@set_aside, @typed, none, none) }
 
 pub fn save_settings(chosen: Settings) {
+  @last_saved.set(settings_link.write(chosen))
   router.step(address_for(@notes, @typed, @picked_question, @sample_number, chosen))
   turn_to("stage")
 }
@@ -138,7 +152,10 @@ fn address_for(
     if not real.answers.is_empty() { fields.push("aside={link.write(real)}") }
   }
 
-  if not own.is_standard() { fields.push("settings={settings_link.write(own)}") }
+  // A bare address would be reloaded with the remembered settings, in place of the standard ones.
+  if not own.is_standard() or (fields.is_empty() and not @remembered.is_standard()) {
+    fields.push("settings={settings_link.write(own)}")
+  }
 
   address = if fields.is_empty() { "/" } else { "/?{fields.join("&")}" }
   Href.on_this_site(address) else panic("the address has only names and numbers")

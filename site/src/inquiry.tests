@@ -2,6 +2,7 @@
 // the control that's pressed, through the address, to the list of answers.
 import test_tabs { css, open_tab }
 import ./rules/questions { Sign }
+import ./views/helpers { heading, save_entries, save_stretched, stretched }
 
 with test_tabs
 
@@ -51,7 +52,7 @@ test "a link hands on all seven answers in order, with the picked question and t
 
 test "a setting that can't be read is taken as standard, and the page says so" {
   tab = open_tab("/?answers=repeats.2843-5-1&settings=smooth_roll-29.forming-25_35")
-  expect tab.texts(css("#stage h2")) == ["It’s probably the smooth roll"]
+  expect heading(tab) == "It’s probably the smooth roll"
   expect tab.texts(css("#label-dandy_roll span")) == ["Too big: 2,897 to 2,926 mm"]
   expect tab.texts(css(".damaged"))
     == ["A setting in this link couldn’t be read, so it’s taken as standard."]
@@ -65,4 +66,62 @@ test "settings stay in the address at every step, and outlast Start over" {
   expect tab.address() == "/?answers=repeats&typed=14000-20-1&settings=wire-14000"
   tab.click("Start over")
   expect tab.address() == "/?settings=wire-14000"
+}
+
+test "a link is judged by its own settings, and the bare address by those last saved" {
+  sender = open_tab("/?answers=repeats.2460-20-1")
+  save_stretched(sender)
+  tab = open_tab("/", browser: "phone")
+  save_entries(tab, [("Smooth roll size, mm", "2796")])
+
+  tab.visit(sender.address())
+  expect heading(tab) == "It’s probably the breast roll"
+  tab.click("Take one back")
+  tab.visit("/?answers=repeats.2843-5-1")
+  expect heading(tab) == "It’s probably the smooth roll" and not tab.is_visible("Not standard")
+
+  tab.visit("/")
+  expect tab.address() == "/?settings=smooth_roll-2796"
+  expect tab.texts(css("#label-smooth_roll span")) == ["2,796 mm round"]
+}
+
+test "a standard link stays standard when its answers go, whatever is remembered" {
+  save_stretched(open_tab("/"))
+  (address, button) = each(
+    ("/?answers=repeats", "Start over"),
+    ("/?answers=repeats", "Take one back"),
+    ("/?strip=1", "Stop practicing"),
+  )
+  tab = open_tab(address)
+  tab.click(button)
+  tab.reload()
+  expect not tab.is_visible("Not standard") and tab.count(css(".damaged")) == 0
+  expect open_tab("/").address() == "/?{stretched}"
+}
+
+test "two tabs keep their own settings, and the later save is remembered" {
+  (first, second) = (open_tab("/"), open_tab("/"))
+  second.click("Machine settings")
+  save_stretched(first)
+  expect first.is_visible("Not standard") and second.address() == "/"
+  second.type("Wire size, mm", "14000")
+  second.click("Save")
+  expect first.address() == "/?{stretched}" and open_tab("/").address() == "/?settings=wire-14000"
+}
+
+test "a refused save isn't remembered, and a return to standard is" {
+  tab = open_tab("/")
+  save_entries(tab, [("Wire size, mm", "14000")])
+  save_entries(tab, [("Wire size, mm", "15000"), ("King roll size, mm", "299")])
+  expect open_tab("/").address() == "/?settings=wire-14000"
+  tab.click("All to standard")
+  tab.click("Save")
+  expect tab.address() == "/" and open_tab("/").address() == "/"
+}
+
+test "settings apply even if the browser can't remember them" {
+  tab = open_tab("/?answers=repeats.2460-20-1")
+  tab.set_storage_full(true)
+  save_stretched(tab)
+  expect heading(tab) == "It’s probably the breast roll"
 }

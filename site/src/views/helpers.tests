@@ -11,14 +11,14 @@ pub fn heading(tab: BrowserTab) -> Text { tab.texts(css("#stage h2")).join("|") 
 pub const stretched = "settings=forming-25_35.pressing-10_20.drying-0_5"
 
 // Opens the settings, types each entry in the field with its label, and presses Save.
-pub fn save_settings(tab: BrowserTab, entries: [(Str, Str)]) {
+pub fn save_entries(tab: BrowserTab, entries: [(Str, Str)]) {
   tab.click("Machine settings")
   for (field, entry) in entries { tab.type(field, entry) }
   tab.click("Save")
 }
 
 pub fn save_stretched(tab: BrowserTab) {
-  save_settings(tab, [
+  save_entries(tab, [
     ("Forming least stretch, %", "2.5"),
     ("Forming most stretch, %", "3.5"),
     ("Pressing least stretch, %", "1.0"),

@@ -1,5 +1,5 @@
 import test_tabs { BrowserTab, css, open_tab }
-import ./helpers { heading, save_settings, save_stretched, stretched, suspects_shown }
+import ./helpers { heading, save_entries, save_stretched, stretched, suspects_shown }
 
 with test_tabs
 
@@ -23,7 +23,7 @@ test "saving keeps the answers and judges them afresh, and Back undoes it" {
 
 test "a reground roll is found by its new size, until that's put back" {
   tab = open_tab("/?answers=repeats")
-  save_settings(tab, [("Smooth roll diameter, mm", "890.0")])
+  save_entries(tab, [("Smooth roll diameter, mm", "890.0")])
   expect tab.texts(css("#label-smooth_roll span")) == ["2,796 mm round"]
   measure(tab, "2796", "5")
   expect heading(tab) == "It’s probably the smooth roll"
@@ -61,7 +61,7 @@ test "a bad figure is refused at its field, and nothing is saved" {
     ("Drying least stretch, %", "2.0", "The least can’t exceed the most."),
   )
   tab = open_tab("/?answers=repeats")
-  save_settings(tab, [("Drying most stretch, %", "1.0"), (field, entry)])
+  save_entries(tab, [("Drying most stretch, %", "1.0"), (field, entry)])
   expect tab.address() == "/?answers=repeats" and tab.is_focused(field)
   expect tab.attribute(field, "aria-invalid") == "true"
     and tab.count(css("[aria-invalid=true]")) == 1
@@ -71,7 +71,7 @@ test "a bad figure is refused at its field, and nothing is saved" {
 
 test "a refused figure can be mended and saved" {
   tab = open_tab("/")
-  save_settings(tab, [("Drying most stretch, %", "-1.0")])
+  save_entries(tab, [("Drying most stretch, %", "-1.0")])
   tab.type("Drying least stretch, %", "-1.0")
   expect not tab.is_visible(css("#problem-drying"))
   tab.press_in("Drying least stretch, %", "enter")
