@@ -70,6 +70,12 @@ test "the tape is taken to read a range's middle, or 20 mm outside either end" {
   expect average_ruled_out(:spacing, felts).is_near(1.0 / 3.0, 0.000001)
 }
 
+test "the spacing is still offered while a suspect doesn't repeat" {
+  notes = Notes.of([usual_reading(21_460)])
+  suspects = remaining(faults_under(stretching), notes.answers)
+  expect tiebreakers(suspects, notes) == [:spacing] and not needs_narrower_stretch(suspects, notes)
+}
+
 test "under any settings, a true reading of a stretched sheet ends with the culprit" (
   chosen: [Setting],
   number: FaultNumber,

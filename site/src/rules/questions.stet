@@ -55,6 +55,10 @@ pub fn Reading.allows(self, range: Range) -> Bool {
   @miss_mm(range).abs() <= @tolerance_mm
 }
 
+pub fn Reading.lies_inside(self, range: Range) -> Bool {
+  range.low_mm * @gaps + @tolerance_mm <= @distance_mm <= range.high_mm * @gaps - @tolerance_mm
+}
+
 pub type Answer = saw(Sign) | measured(Reading) | cant_tell(Question)
 
 pub fn Answer.question(self) -> Question {

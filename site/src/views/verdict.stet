@@ -4,6 +4,7 @@ import ../rules/choosing
 import ../rules/machine { Part }
 import ../rules/questions { Question }
 import ../words
+import ./settings_form
 
 // A longer list than this is no help to someone who's walking the machine.
 const most_parts_listed = 4
@@ -43,6 +44,16 @@ view Tied() {
     <p class="more">"No other question separates them, so look at each."</p>
   } else {
     <MoreQuestions lead="To break the tie, look closer at" questions={@tiebreakers}/>
+  }
+  if choosing.needs_narrower_stretch(inquiry.suspects, inquiry.notes) {
+    <p class="more">
+      <span>
+        "A better tape can’t help, since your measurement lies inside every suspect’s range."
+      </span>
+      <button class="small" aria-haspopup="dialog" on.click={settings_form.open()}>
+        "Narrow the stretch"
+      </button>
+    </p>
   }
 }
 

@@ -1,5 +1,5 @@
 import test_tabs { css, open_tab }
-import ./helpers { heading, suspects_shown }
+import ./helpers { heading, stretched, suspects_shown }
 
 with test_tabs
 
@@ -95,4 +95,33 @@ test "a doubt is offered again if it could separate the last part's faults, and 
   tab.click("A dent")
   expect tab.texts(css(".checks h3")) == ["A wad pressed into the nap"]
   expect tab.texts(css(".more button")) == ["Surface", "Position"]
+}
+
+test "a tie inside every range offers to narrow the stretch, which can break it" {
+  tab = open_tab("/?answers=repeats.21460-20-1.unsure-face&{stretched}")
+  expect tab.texts(css(".checks b")) == ["Top dryer felt", "Bottom dryer felt"]
+  expect tab.texts(css(".more button")) == ["Face", "Narrow the stretch"]
+  expect tab.has_text(css("#stage"), "A better tape can’t help")
+  tab.click("Narrow the stretch")
+  tab.type("Drying most stretch, %", "0.2")
+  tab.click("Save")
+  expect heading(tab) == "It’s probably the top dryer felt"
+}
+
+test "the spacing is offered once the tolerance reaches outside a range" {
+  // The dryer felts' ranges share 21,440 to 21,487.
+  (reading, offered) = each(
+    ("21460-21-1", "Spacing, Face"),
+    ("21467-20-1", "Face, Narrow the stretch"),
+    ("21468-20-1", "Spacing, Face"),
+    ("42920-40-2", "Face, Narrow the stretch"),
+    ("42920-41-2", "Spacing, Face"),
+  )
+  tab = open_tab("/?answers=repeats.{reading}.unsure-face&{stretched}")
+  expect tab.texts(css(".more button")).join(", ") == offered
+}
+
+test "twins share a range, so no stretch could separate them" {
+  tab = open_tab("/?answers=repeats.4724-5-1.unsure-face&{stretched}")
+  expect tab.texts(css(".more button")) == ["Face"]
 }
