@@ -37,7 +37,7 @@ test "on a phone, the smooth roll is in sight when it's the culprit" {
   expect is_in_sight(tab, "[data-part=smooth_roll]")
 }
 
-test "on a phone, any part that's left alone is in sight with its label" {
+test "on a phone, any part that's left alone is in sight with its label and its section" {
   set_time_limit(120s)
   tab = open_tab("/")
   tab.resize(390, 800)
@@ -47,6 +47,7 @@ test "on a phone, any part that's left alone is in sight with its label" {
     tab.visit("/?answers={signs}.{part.turn_mm else 1}-0-1")
     wait(1s)
     expect tab.texts(css(".label:not(.out) b")) == [part.label]
+    expect is_in_sight(tab, ".group[aria-label={part.section.label}] .kicker")
     if not selectors_for(part).all(selector => is_in_sight(tab, selector)) { hidden.push(part) }
   }
 
@@ -63,6 +64,17 @@ test "on a phone, a section that's pressed is shown from its start" {
     selectors = Part.all.filter(part => part.section == section).flat_map(selectors_for)
     first = selectors.sorted_by(selector => tab.bounding_box(css(selector)).x.to_int_clamped())[0]
     expect is_in_sight(tab, first)
+  }
+}
+
+test "each label stands under its own section's heading" {
+  set_time_limit(120s)
+  tab = open_tab("/")
+  tab.resize(1_280, 800)
+  for part in Part.all {
+    heading = tab.bounding_box(css(".sections button:nth-child({Int(part.section) + 1})"))
+    label = tab.bounding_box(css("#label-{part.name}"))
+    expect heading.x <= label.x and label.x + label.width <= heading.x + heading.width
   }
 }
 

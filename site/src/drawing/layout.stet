@@ -1,5 +1,5 @@
 // Where each part is in the side view. Rolls and loops are all drawn to one scale.
-import ../rules/machine { Part }
+import ../rules/machine { Part, Section }
 import ./belt { Belt, Point, Wheel, at, full_turn, thread }
 
 pub const width = 1400.0
@@ -143,7 +143,25 @@ fn touch_point(part: Part) -> Point {
   }
 }
 
-// The labels stand in two rows of equal columns, one above the drawing and one below.
+// Each section has a column, with its heading at the top and its labels above and below the
+// drawing. This gives the column's two edges, which are moved from the machine's own to make room
+// for labels.
+pub table column(section: Section) -> (F64, F64) {
+  :forming   => (0.0, 365.0)
+  :pressing  => (365.0, 735.0)
+  :drying    => (735.0, 1030.0)
+  :finishing => (1030.0, width)
+}
+
+// The lines that part the sections. Each leaves the edge of a column to pass between the parts.
+pub const borders =
+  [border(:pressing, 393.0), border(:drying, 690.0), border(:finishing, 1096.0)].join(" ")
+
+fn border(section: Section, x: F64) -> Text {
+  edge = column(section).0
+  "M{edge} 0v5L{x} 18V{height - 18.0}L{edge} {height - 5.0}v5"
+}
+
 pub const labels_above: List<Part> = [
   :headbox, :dandy_roll, :granite_roll, :top_felt, :grooved_roll,
   :top_dryer_felt, :top_dryers, :top_size_roll, :calender_roll, :reel_drum,
@@ -157,11 +175,13 @@ pub const labels_below: List<Part> = [
 // The line from a part's label to the hub of its nearest wheel.
 pub fn leader(part: Part) -> (Point, Point) {
   (row, y) = if labels_above.has(part) { (labels_above, 0.0) } else { (labels_below, height) }
-  column_width = width / F64(row.size)
-  left = column_width * F64(row.find(part) else panic("every part has a label"))
+  neighbors = row.filter(other => other.section == part.section)
+  (start, end) = column(part.section)
+  label_width = (end - start) / F64(neighbors.size)
+  left = start + label_width * F64(neighbors.find(part) else panic("every part has a label"))
   hubs = (rolls(part) + guides(part)).map(wheel => wheel.center)
   hub = hubs.min_by(it => it.distance_to(at(left + 30.0, y))) else headbox_middle
-  (at(hub.x.clamp(left + 6.0, left + column_width - 20.0), y), hub)
+  (at(hub.x.clamp(left + 6.0, left + label_width - 20.0), y), hub)
 }
 
 pub const headbox_outline = "M6 152V90q0-10 10-10h42q10 0 10 10v38l24 19v4l-14 1z"

@@ -25,8 +25,12 @@ test "the parts are listed in the order that the sheet meets them" {
 
 test "a leader line starts at its own label" {
   (row, edge) = each((labels_above, 0.0), (labels_below, 300.0))
-  for column, part in row {
+  section = each(Section.all)
+  (left, right) = column(section)
+  parts = row.filter(part => part.section == section)
+  for place, part in parts {
     start = leader(part).0
-    expect start.y == edge and (start.x / 140.0).floor() == F64(column)
+    expect start.y == edge
+      and ((start.x - left) / (right - left) * F64(parts.size)).floor() == F64(place)
   }
 }

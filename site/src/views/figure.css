@@ -4,28 +4,28 @@ figure { margin: 0.7rem 0 0; border-top: 2px solid var(--ink) }
 #scroller { overflow-x: auto }
 .plate { min-width: 70rem }
 
-/* The columns are as wide as the sections are in the drawing. */
-.sections {
-  display: grid;
-  grid-template-columns: 395fr 295fr 400fr 310fr;
-  border-bottom: 1px solid var(--rule);
-}
+.sections { display: flex; border-bottom: 1px solid var(--rule) }
 .sections button {
   display: flex;
   flex-wrap: wrap;
   align-items: baseline;
   justify-content: start;
   gap: 0 0.6rem;
+  width: var(--share);
   padding: 0.2rem 0;
   border-radius: 0;
   color: var(--soft-ink);
   font-size: 0.78rem;
 }
-.sections button + button { padding-left: 0.6rem; border-left: 1px solid var(--rule) }
+.sections button + button, .group + .group { padding-left: 0.35rem; border-left: 1px dotted var(--soft-ink) }
 .sections .kicker { color: var(--ink) }
 
+.labels { display: flex }
+.group { display: flex; flex-direction: column }
+.group .kicker { display: none; position: sticky; left: 0; align-self: start; padding-right: 0.5rem; font-size: 0.66rem }
+
 /* A row has room for its longest reason, so that the page doesn't jump as parts are ruled out. */
-.labels { display: grid; grid-template-columns: repeat(10, minmax(0, 1fr)); min-height: 3.5rem }
+.members { display: grid; flex: 1; grid-auto-flow: column; grid-auto-columns: minmax(0, 1fr); min-height: 3.5rem }
 
 .label {
   display: flex;
@@ -36,7 +36,7 @@ figure { margin: 0.7rem 0 0; border-top: 2px solid var(--ink) }
   border-radius: 0;
   text-align: start;
   white-space: normal;
-  margin-right: 0.6rem;
+  margin-right: 0.35rem;
   padding: 0.2rem 0;
   font-size: 0.78rem;
   line-height: 1.2;
@@ -66,6 +66,10 @@ figcaption {
 }
 figcaption button { flex: none; color: inherit; font: inherit }
 
+@media (width >= 88rem) {
+  .members { min-height: 4.25rem }
+}
+
 @media (prefers-reduced-motion: reduce) {
   figcaption button { display: none }
 }
@@ -75,6 +79,8 @@ figcaption button { flex: none; color: inherit; font: inherit }
   .sections button { pointer-events: none }
 }
 
+/* The headings don't slide with the drawing, so each column names its own section. */
 @media (width < 75rem) {
-  .sections { grid-template-columns: repeat(4, 1fr) }
+  .sections button { width: 25% }
+  .group .kicker { display: block }
 }

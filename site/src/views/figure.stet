@@ -29,13 +29,9 @@ pub view Figure() {
     </div>
     <div id="scroller">
       <div class="plate">
-        <div class="labels above">
-          for part in layout.labels_above { <Label part={part} on.open={@opened = part}/> }
-        </div>
+        <Labels side="above" parts={layout.labels_above} on.open={@opened = value}/>
         <SideView on.open={@opened = value}/>
-        <div class="labels below">
-          for part in layout.labels_below { <Label part={part} on.open={@opened = part}/> }
-        </div>
+        <Labels side="below" parts={layout.labels_below} on.open={@opened = value}/>
       </div>
     </div>
     <figcaption>
@@ -81,15 +77,40 @@ fn caption(current: Spotlight?, settings: Settings, has_suspects: Bool) -> Text 
   }
 }
 
+// The section's column, as a percentage of the drawing's width.
+fn share(section: Section) -> F64 {
+  (start, end) = layout.column(section)
+  100.0 * (end - start) / layout.width
+}
+
 view SectionTally(section: Section) {
   live count = inquiry.suspect_parts.count(part => part.section == section)
 
-  <button class="plain" on.click={slide_to(Part.all.filter(part => part.section == section))}>
+  <button
+    class="plain"
+    style.--share="{share(section)}%"
+    on.click={slide_to(Part.all.filter(part => part.section == section))}
+  >
     <span class="kicker">{section.label}</span>
     <span class="tally">
       if @count == 0 { "Ruled out" } else { "{words.parts(@count)} left" }
     </span>
   </button>
+}
+
+view Labels(side: Literal, parts: [Part], on.open: Part) {
+  <div class="labels {side}">
+    for section in Section.all {
+      <div class="group" role="group" aria-label={section.label} style.width="{share(section)}%">
+        if side == "above" { <p class="kicker" aria-hidden="true">{section.label}</p> }
+        <div class="members">
+          for part in parts if part.section == section {
+            <Label part={part} on.open={on.open(part)}/>
+          }
+        </div>
+      </div>
+    }
+  </div>
 }
 
 view Label(part: Part, on.open) {

@@ -2,6 +2,8 @@ svg { display: block; width: 100%; fill: none; stroke-linejoin: round; overflow:
 
 .sheet { stroke: var(--ink); stroke-width: 1.7; pointer-events: none }
 
+.borders { stroke: var(--soft-ink); stroke-dasharray: 1 2; vector-effect: non-scaling-stroke }
+
 .fittings { stroke: var(--soft-ink); stroke-width: 0.6 }
 .fittings text { fill: var(--soft-ink); stroke: none; font: italic 13px var(--serif) }
 .drips { stroke-dasharray: 2 6; opacity: 0.7 }

@@ -17,6 +17,7 @@ pub view SideView(on.open: Part) {
     role="img"
     aria-label="Side view of the paper machine, from the headbox on the left to the reel on the right"
   >
+    <path class="borders" d={layout.borders}/>
     <Fittings/>
     for part in Part.all { <PartDrawing part={part} on.open={on.open(part)}/> }
     <path class="sheet" d={layout.sheet_after(:headbox).path}/>
