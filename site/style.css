@@ -90,3 +90,10 @@ h1, h2, h3 { margin: 0; font-family: var(--serif); font-weight: 700; line-height
   padding-top: 0.8rem;
   border-top: 1px solid var(--rule);
 }
+
+/* A phone's first screen has to reach the first choice. */
+@media (width < 40rem) {
+  main { padding-top: 0.6rem }
+  .masthead p { font-size: 0.95rem }
+  .desk { padding-top: 0.6rem }
+}

@@ -17,6 +17,27 @@ test "no screen is wider than a phone" {
   }
 }
 
+test "a phone's first screen shows a whole choice" {
+  set_time_limit(120s)
+  tab = open_tab("/")
+  tab.resize(390, 844)
+  for address in ["/", "/?settings=granite_roll-50000.pressing-10_20", "/?settings=wire-14000.x"] {
+    tab.visit(address)
+    choice = tab.bounding_box("Evenly spaced")
+    expect choice.y + choice.height <= 844.0
+  }
+}
+
+test "the settings fit a phone, with Save in sight" {
+  tab = open_tab("/")
+  tab.resize(340, 700)
+  tab.click("Machine settings")
+  wait(1s)
+  save = tab.bounding_box("Save")
+  expect save.x + save.width <= 340.0 and save.y + save.height <= 700.0
+  expect not tab.overflows_horizontally(css(".entries"))
+}
+
 test "on a phone, the drawing slides to the suspect, and to a section that's pressed" {
   tab = open_tab("/?answers=repeats")
   tab.resize(390, 800)

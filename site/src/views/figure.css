@@ -1,4 +1,5 @@
-figure { margin: 0.7rem 0 0; border-top: 2px solid var(--ink) }
+/* It covers the miniature machine until it scrolls away. */
+figure { position: relative; z-index: 3; margin: 0.7rem 0 0; border-top: 2px solid var(--ink); background: var(--page) }
 
 /* The labels can't be read much below this width, so a narrower screen scrolls sideways. */
 #scroller { overflow-x: auto }

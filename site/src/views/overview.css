@@ -4,6 +4,7 @@ g { transition: stroke 0.6s }
 .suspect .solid { fill: var(--tint) }
 .paper { stroke: var(--ink) }
 
+/* It starts out hidden under the large drawing, so that it takes no room on the first screen. */
 @media (width < 40rem) and (height > 34rem) {
   svg {
     display: block;
@@ -12,6 +13,7 @@ g { transition: stroke 0.6s }
     z-index: 2;
     width: 100%;
     height: 5rem;
+    margin-top: -5rem;
     background: var(--page);
   }
 }
