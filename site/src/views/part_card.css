@@ -1,7 +1,8 @@
 .part-card { width: 42rem; max-width: calc(100vw - 1.5rem); background: var(--page) }
 
-header { display: flex; align-items: start; justify-content: space-between; gap: 1rem }
+header { display: flex; flex-wrap: nowrap; align-items: start; justify-content: space-between; gap: 1rem }
 h2 { margin: 0.2rem 0 0; font-size: 1.8rem }
+.range { margin-top: 0.3rem }
 h3 { font-size: 1.15rem }
 
 article {

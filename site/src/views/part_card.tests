@@ -42,3 +42,10 @@ test "a card words a single stretch, and none" {
   tab.click(css("#label-top_dryers"))
   expect tab.is_visible(line)
 }
+
+test "on a phone, a long range leaves Close beside the heading" {
+  tab = open_tab("/?{stretched}")
+  tab.resize(390, 844)
+  tab.click(css("#label-wire"))
+  expect tab.bounding_box("Close").y < tab.bounding_box(css("dialog h2")).y
+}
