@@ -2,6 +2,7 @@
 import ./faults { Fault }
 import ./notes { Notes }
 import ./questions { Answer, Distance, Question, Reading, usual_tolerance_mm }
+import ./settings { Range }
 import ./suspects { fits, is_true_of }
 
 // A fault gives one, two or three answers to a question, and this divides evenly among them.
@@ -195,6 +196,18 @@ pub proof fn no_better_tape_could_help(
   require starts_by_the_end_of(first, better) and starts_by_the_end_of(better, first)
   require suspects.has(suspect)
   claim fits(suspect, :measured(better))
+
+  if suspect.spacing() is some(range) {
+    prove first.lies_inside(range)
+    meets_the_range_too(range, first, better)
+  }
+}
+
+proof fn meets_the_range_too(range: Range, first: Reading, better: Reading) {
+  require first.lies_inside(range)
+  require starts_by_the_end_of(first, better) and starts_by_the_end_of(better, first)
+  claim range.low_mm * better.gaps <= better.distance_mm + better.tolerance_mm
+  claim better.distance_mm - better.tolerance_mm <= range.high_mm * better.gaps
 }
 
 // Whether the least spacing that one reading allows is at most the greatest that the other does.

@@ -50,7 +50,7 @@ fn read_answer(word: Str) -> Answer? {
   })
 }
 
-proof fn words_split_back(words: [Text]) {
+pub proof fn words_split_back(words: [Text]) {
   require every word in words { not word.has('.') }
   claim words.size == 0 or words.join(".").parts('.') == words
 

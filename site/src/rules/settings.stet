@@ -38,6 +38,20 @@ pub const standard = Settings {}
 
 // Of two settings for one part or section, the later stands.
 pub fn Settings.of(chosen: [Setting]) -> Settings {
+  claim every part: Part {
+    match result.sizes.get(part) {
+      some(size_mm) => chosen.has(:size(part, size_mm))
+      none => every setting in chosen { not (setting is :size(other, _) and other == part) }
+    }
+  }
+
+  claim every section: Section {
+    match result.stretches.get(section) {
+      some(stretch) => chosen.has(:stretch(section, stretch))
+      none => every setting in chosen { not (setting is :stretch(other, _) and other == section) }
+    }
+  }
+
   var settings = Settings {}
   for setting in chosen {
     match setting {
@@ -51,6 +65,8 @@ pub fn Settings.of(chosen: [Setting]) -> Settings {
 
 // It's none for a part that doesn't turn.
 pub fn Settings.size_mm(self, part: Part) -> Turn? {
+  claim (result is none) == (part.turn_mm is none)
+
   standard_mm = try part.turn_mm
   @sizes.get(part) else standard_mm
 }
@@ -60,15 +76,35 @@ pub fn Settings.stretch(self, section: Section) -> Stretch {
 }
 
 pub fn Settings.range(self, part: Part) -> Range? {
+  claim result == @size_mm(part).map(size_mm => stretched(size_mm, @stretch(part.section)))
+
   stretched(try @size_mm(part), @stretch(part.section))
 }
 
 // The settings that differ from the standard machine's.
 pub fn Settings.changes(self) -> List<Setting> {
+  claim every setting: Setting {
+    result.has(setting) == match setting {
+      :size(part, size_mm) => @size_mm(part) == size_mm and standard.size_mm(part) != size_mm
+      :stretch(section, stretch) => @stretch(section) == stretch and stretch != Stretch {}
+    }
+  }
+
   resized = Part.all.filter(part => @size_mm(part) != standard.size_mm(part))
   stretching = Section.all.filter(section => @stretch(section) != standard.stretch(section))
-  resized.filter_map(part => Setting.size(part, try @size_mm(part)))
-    + stretching.map(section => Setting.stretch(section, @stretch(section)))
+  sizes = resized.filter_map(part => Setting.size(part, try @size_mm(part)))
+  stretches = stretching.map(section => Setting.stretch(section, @stretch(section)))
+  prove every part: Part {
+    resized.has(part) == (@size_mm(part) != standard.size_mm(part))
+  }
+
+  prove every section: Section { stretching.has(section) == (@stretch(section) != Stretch {}) }
+  prove every part in resized {
+    @size_mm(part) is some(size_mm) and sizes.has(:size(part, size_mm))
+  }
+
+  prove every section in stretching { stretches.has(:stretch(section, @stretch(section))) }
+  sizes + stretches
 }
 
 pub fn Settings.is_standard(self) -> Bool { @changes().is_empty() }
@@ -78,5 +114,34 @@ pub proof fn standard_ranges_are_sizes(part: Part) {
   claim match standard.range(part) {
     some(range) => part.turn_mm is some(mm) and range.low_mm == mm and range.high_mm == mm
     none => part.turn_mm is none
+  }
+}
+
+// A setting takes effect, unless another was given for the same part or section.
+pub proof fn a_setting_takes_effect(chosen: [Setting], setting: Setting) {
+  require chosen.has(setting)
+
+  spec made = Settings.of(chosen)
+  claim match setting {
+    :size(part, _) => if made.size_mm(part) is some(size_mm) { chosen.has(:size(part, size_mm)) }
+    :stretch(section, _) => chosen.has(:stretch(section, made.stretch(section)))
+  }
+}
+
+// A link needs to hold only the changes.
+pub proof fn changes_are_enough(settings: Settings) {
+  spec rebuilt = Settings.of(settings.changes())
+  claim every part: Part { rebuilt.size_mm(part) == settings.size_mm(part) }
+  claim every section: Section { rebuilt.stretch(section) == settings.stretch(section) }
+
+  prove every part: Part {
+    if settings.size_mm(part) is some(size_mm) {
+      settings.changes().has(:size(part, size_mm)) or standard.size_mm(part) == size_mm
+    }
+  }
+
+  prove every section: Section {
+    settings.changes().has(:stretch(section, settings.stretch(section)))
+      or settings.stretch(section) == Stretch {}
   }
 }

@@ -1,14 +1,39 @@
 // The settings as they're kept in the page's address, such as "smooth_roll-2796.forming-25_35".
 // Only those that aren't standard are written, and a stretch is in tenths of a percent.
+import ./link
 import ./machine { Part, Section }
-import ./settings { Setting, Settings, Stretch, Tenths, Turn }
+import ./settings { Setting, Settings, Stretch, Tenths, Turn, changes_are_enough }
 
 pub fn write(settings: Settings) -> Text {
+  claim not read(result).is_damaged
+  claim every part: Part {
+    read(result).settings.size_mm(part) == settings.size_mm(part)
+  }
+
+  claim every section: Section {
+    read(result).settings.stretch(section) == settings.stretch(section)
+  }
+
+  claim every byte in result.bytes { byte == '.' or is_in_a_word(byte) }
+
   if settings.is_standard() { return "standard" }
-  settings.changes().map(write_setting).join(".")
+  changes = settings.changes()
+  words = changes.map(write_setting)
+  proof link.words_split_back(words)
+  proof words_read_back(words, changes)
+  text = words.join(".")
+  prove identical(read(text).settings, Settings.of(changes))
+  proof changes_are_enough(settings)
+  text
 }
 
+// An address carries these as they are, so nothing has to be escaped.
+spec fn is_in_a_word(byte: u8) -> Bool { byte is 'a'..='z' | '0'..='9' | '-' | '_' }
+
 fn write_setting(setting: Setting) -> Text {
+  claim read_setting(result) == setting or (setting is :size(part, _) and part.turn_mm is none)
+  claim every byte in result.bytes { is_in_a_word(byte) }
+
   match setting {
     :size(part, size_mm) => "{part.name}-{size_mm}"
     :stretch(section, stretch) => "{section.name}-{stretch.least}_{stretch.most}"
@@ -40,6 +65,16 @@ fn read_setting(word: Str) -> Setting? {
   (least, most) = (try Tenths.of(try first.to_int()), try Tenths.of(try second.to_int()))
   if least > most { return none }
   Setting.stretch(try Section.from_name(name), Stretch { least, most })
+}
+
+proof fn words_read_back(words: [Text], changes: [Setting]) {
+  require words.size == changes.size
+  require every at in 0..words.size { read_setting(words[at]) == changes[at] }
+  claim words.filter_map(word => read_setting(word)) == changes
+
+  if words.size > 0 {
+    words_read_back(words[..words.size - 1], changes[..changes.size - 1])
+  }
 }
 
 test "any settings read back as they were written" (chosen: [Setting]) {

@@ -2,7 +2,7 @@
 import ./faults { Fault, faults_of, faults_under }
 import ./machine { Part }
 import ./questions { Answer, Reading }
-import ./settings { Settings }
+import ./settings { Settings, stretched }
 
 pub fn fits(fault: Fault, answer: Answer) -> Bool {
   claim result == is_true_of(fault, answer)
@@ -130,6 +130,15 @@ pub proof fn a_stretch_within_the_settings_keeps_the_culprit(
   require every answer in answers { answer == :measured(tape) or is_true_of(culprit, answer) }
 
   claim parts_of(remaining(faults_under(settings), answers)).has(culprit.part)
+
+  if settings.size_mm(culprit.part) is some(size_mm) {
+    spec range = stretched(size_mm, stretch)
+    prove culprit.range == range
+    prove range.low_mm * tape.gaps * scale <= length
+    prove length <= range.high_mm * tape.gaps * scale
+    prove range.low_mm * tape.gaps <= tape.distance_mm + tape.tolerance_mm
+    prove tape.distance_mm - tape.tolerance_mm <= range.high_mm * tape.gaps
+  }
 }
 
 // Whether someone could truthfully give this answer about the culprit's marks.
