@@ -197,10 +197,7 @@ pub proof fn no_better_tape_could_help(
   require suspects.has(suspect)
   claim fits(suspect, :measured(better))
 
-  if suspect.spacing() is some(range) {
-    prove first.lies_inside(range)
-    meets_the_range_too(range, first, better)
-  }
+  if suspect.spacing() is some(range) { meets_the_range_too(range, first, better) }
 }
 
 proof fn meets_the_range_too(range: Range, first: Reading, better: Reading) {
