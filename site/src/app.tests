@@ -17,6 +17,18 @@ test "no screen is wider than a phone" {
   }
 }
 
+test "the largest settings and reading are judged, and fit a phone" {
+  set_time_limit(120s)
+  sizes = Part.all[1..].map(part => "{part.name}-50000")
+  stretches = Section.all.map(section => "{section.name}--50_100")
+  tab = open_tab(
+    "/?answers=repeats.999999-9999-20&ask=spacing&settings={(sizes + stretches).join(".")}"
+  )
+  tab.resize(340, 700)
+  expect tab.count(css(".gauge .fits")) == 19 and tab.count(css(".damaged")) == 0
+  expect not tab.overflows_horizontally(css("html"))
+}
+
 test "a phone's first screen shows a whole choice" {
   set_time_limit(120s)
   tab = open_tab("/")
