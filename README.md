@@ -1,6 +1,6 @@
 # Trace a Paper Defect
 
-A question key that follows a mark in finished paper back to the roll, felt or wire that probably made it. The machine is invented. It has 20 parts and 42 faults, and its rolls and loops are drawn to scale.
+A question key that follows a mark in finished paper back to the roll, felt or wire that probably made it. The machine is invented. It has 20 parts and 42 faults, and its rolls and loops are drawn to scale, at their standard sizes.
 
 Answer one question at a time about your spoiled strip. Parts fade as they're ruled out, each with its reason, until the page says where to look. Press a part to see its faults, or an answer to change it. If you have no strip, press **Try a practice strip**, which sets your own answers aside until you stop. Your answers are in the address, so Back undoes a step and a link hands the case on. A measurement that you've typed and not yet used is kept there too, while all three of its figures are valid.
 
@@ -17,12 +17,12 @@ It's a page with no server, written in Stet. Stet's pages are experimental, and 
 
 - **Sizes** are whole millimeters from 300 to 50,000. For a roll or a dryer you may type the diameter instead, to a tenth. Its size is then π times that, to the nearest millimeter, and only the size is kept.
 - **Stretch** is the least and the most that the sheet stretches from a section to the finished paper, from -5.0% to 10.0%, in tenths. The least can't exceed the most, and both start at 0.
-- **A bad figure** is refused at its field, and nothing is saved. Putting one setting or all back to standard fills in the form, and takes effect when you save.
+- **A bad figure** is refused at its field, and nothing is saved. A comma parts the thousands if it stands where they do, and is otherwise a decimal mark. Putting one setting or all back to standard fills in the form, and takes effect when you save.
 - **A part's range** runs from its size with the least stretch, rounded down, to its size with the most, rounded up. A measurement fits when that range, times the gaps, meets the distance give or take its tolerance, ends included.
 - **A better tape can't break a tie** when every suspect repeats and the measurement, with all of its tolerance, lies inside every range. Where such a tie would offer Spacing, it offers to narrow the stretch instead.
-- **Settings travel in the address,** and outlast Start over. The browser remembers those that you last saved, and the bare address opens with them. Any other link is judged by its own settings, standard if it has none, and doesn't change what's remembered.
-- **An unreadable setting in a link** is taken as standard, and the page says so.
-- **Practice strips** use the standard machine, and your settings come back afterwards.
+- **Settings travel in the address,** and outlast Start over. The browser remembers those that you last saved, and the bare address opens with them. Any other link is judged by its own settings, standard if it has none, and doesn't change what's remembered. Nor does Back, which undoes a save in that tab alone.
+- **An unreadable setting in a link** is taken as standard, and the page says so until your next step rewrites the address.
+- **Practice strips** use the standard machine, and your settings come back afterwards, with any that you saved meanwhile.
 
 ## Limits
 
@@ -32,33 +32,41 @@ It's a page with no server, written in Stet. Stet's pages are experimental, and 
 
 ## The rules, and what's proved
 
-A suspect is one fault on one part. These are proved in site/src/rules, for any answers, and for any faults unless they say "on this machine".
+A suspect is one fault on one part. These are proved in site/src/rules, for any answers and any settings, and for any faults unless they say "on this machine".
 
-- **A part stays in just as long as one of its faults fits every answer.** So true answers never rule out the part at fault, provided that the fault is one that the key knows. A true answer is a sign that the fault lists, a reading within its tolerance of a repeating part's size, or any reading between scattered marks.
+- **A part's range is its size as set, with its own section's stretch, rounded outward.** With standard settings it's just the size.
+- **On this machine, a real stretch within the settings never loses the part at fault.** That holds for any stretch between the least and the most, not only whole tenths, if the size is as set and the tape is within its tolerance.
+- **A part stays in just as long as one of its faults fits every answer.** So true answers never rule out the part at fault, provided that the fault is one that the key knows. A true answer is a sign that the fault lists, a reading within its tolerance of a repeating part's range, or any reading between scattered marks.
 - **"Can't tell" never eliminates anything,** even when it replaces an earlier answer.
-- **Sizes within the tolerance stay tied.** A measurement keeps every repeating suspect that's within its tolerance, however much closer another is. It also keeps those whose marks are scattered, and no others.
-- **While a measurement is typed, the gauge accounts for just the parts that it would keep,** even when it replaces an earlier one. Each either "Fits" or may leave scattered marks. Each distance over or under is right. Which other sizes it shows, and their order, are only tested.
+- **Ranges within the tolerance stay tied.** A measurement keeps every repeating suspect whose range is within its tolerance, however much closer another is. It also keeps those whose marks are scattered, and no others.
+- **While a measurement is typed, the gauge accounts for just the parts that it would keep,** even when it replaces an earlier one. Each either "Fits" or may leave scattered marks. Each distance over or under is right, and is from the range's nearer end. Which other ranges it shows, and their order, are only tested.
 - **On this machine, a part has a reason just when it's ruled out.** The reason is an answer that was really given, with all of the part's faults that had lasted until then, none of which fits it.
 - **The next question is an unanswered one with the best split.** A true answer to it could rule a suspect out, and the key stops just when no such question is left. That the score is the number of suspects ruled out on average is only tested.
-- **A tie hides no question that could break it.** Once the key has stopped, if any answer at all is true of one suspect and not of another, its question is offered, unless a sign has already been given for it. That includes a measurement to the millimeter. Each question that's offered could rule out a suspect, though not always a whole part.
+- **A tie hides no question that could break it.** Once the key has stopped, if any answer at all is true of one suspect and not of another, its question is offered, unless a sign has already been given for it, or narrowing the stretch is offered in place of Spacing. That includes a measurement to the millimeter. Each question that's offered could rule out a suspect, though not always a whole part.
+- **Narrowing the stretch takes Spacing's place just when** the ranges differ, every suspect repeats, and each range holds the measurement with all of its tolerance. No reading that agrees with that measurement could then clear a suspect, whatever its gaps and tolerance. Nothing promises that a narrower stretch will.
+- **"To be surer" offers a question that got "can't tell" just when it could separate the faults that are left.** It also offers those not yet asked, but Spacing only if a fault repeats.
 - **When nothing fits, every smallest recheck is offered, once.** Each set of answers that's offered would let a fault fit if it were withdrawn, and no smaller set would. So if the key knows the fault and just one answer is wrong, that answer is offered. If several are wrong, the sets may miss them. Their order is only tested.
 - **A recheck lets back in just the faults that fit the other answers,** and a hint about miscounted gaps names just the parts that its count would fit. There's a hint just when one gap more, one fewer or twice as many would fit, and is from 1 to 20.
 - **A question has at most one answer,** and changing or withdrawing it leaves the others in their order.
-- **The text that's written for the address reads back as the same answers, in order.** It has nothing that needs escaping, and no text makes the reader panic. Putting it in the address and getting it out again are only tested.
+- **The text that's written for the address reads back as the same answers, in order, and the same settings.** It has nothing that needs escaping, and no text makes the reader panic. Putting it in the address and getting it out again are only tested.
+- **The form gives settings to save just when all of its figures are good.** Which figures are good, and what they're read as, are only tested.
 
 The proofs stop at the edge of site/src/rules. They're about calls that return, so they take it that there's memory enough, and that the score doesn't overflow, which would take hundreds of millions of faults.
 
 ## What's only tested
 
 - All that the page draws and says, and its controls. That includes giving each rule the right faults and answers, and showing all of its result.
-- On this machine, every mix of true answers and "can't tell" ends with the culprit among the suspects. That's walked with nine ways of measuring: exact or at either edge of the tolerance, over 1 to 20 gaps, and from ±0 to ±9,999 mm. Scattered marks are measured at two distances.
-- Every fault can be singled out, by each of the seven of those that are good to 20 mm a gap.
-- The score agrees with a plain sum of chances, on generated sets of suspects.
+- With standard settings, every mix of true answers and "can't tell" ends with the culprit among the suspects. That's walked with nine ways of measuring: exact or at either edge of the tolerance, over 1 to 20 gaps, and from ±0 to ±9,999 mm. Scattered marks are measured at two distances.
+- With standard settings, every fault can be singled out, by each of the seven of those that are good to 20 mm a gap.
+- The score agrees with a plain sum of chances, on generated sets of suspects with standard settings. With stretch, one score is worked by hand.
+- Every diameter that's allowed makes the nearest millimeter.
+- Settings are remembered, outlast practice and Start over, and are kept apart from a link's and another tab's. An unreadable one is noticed.
+- Each label stands in its section, and a phone's first screen shows a whole choice.
 - Every sign, every "can't tell", and the smallest and largest readings come back from the address.
 - Your answers outlast a spell of practice, and a typed measurement outlasts a detour or a reload.
 - The drawing's scale, and that each practice strip can be solved.
 
-The ranges of a distance, a tolerance and a count of gaps are checked at run time, as they're typed or read from a link.
+The limits of a distance, a tolerance, a count of gaps, a size and a stretch are checked at run time, as they're typed or read from a link.
 
 Nothing checks the faults against a real mill.
 
@@ -73,9 +81,10 @@ Nothing checks the faults against a real mill.
 
 ## The code
 
-In site/src, rules/ has the machine and the key, drawing/ has the geometry, and views/ has the page. inquiry.stet is the state, and words.stet has most of the wording.
+In site/src, rules/ has the machine, its settings and the key, drawing/ has the geometry, and views/ has the page. inquiry.stet is the state, and words.stet has most of the wording.
 
-It uses Stet's look, icons, dialog and tabs. It leaves out two parts that might fit:
+It uses Stet's look, icons, dialog and tabs. It leaves out three parts that might fit:
 
 - **extra/zoomable** fits a picture to its frame, which would make this long machine's labels unreadable on a phone until someone zoomed in. The drawing scrolls sideways at a readable size instead, and slides to the leftmost suspect.
-- **extra/data_table** is for rows to sort and filter. The answers are a fixed list of buttons, and the nearest sizes are a plot.
+- **extra/data_table** is for rows to sort and filter. The answers are a fixed list of buttons, the nearest sizes are a plot, and the settings are one form that's saved or refused whole.
+- **widgets/range_slider** could set a stretch, but 151 steps are too fine to hit on a phone, and the tender has the figures to type.
