@@ -132,7 +132,22 @@ pub fn miscounts(reading: Reading, faults: [Fault]) -> List<Miscount> {
   }
 
   var found = List<Miscount>()
-  for count in Set.of([reading.gaps - 1, reading.gaps + 1, reading.gaps * 2]) {
+  counts = Set.of([reading.gaps - 1, reading.gaps + 1, reading.gaps * 2])
+  for count in counts {
+    invariant every hint in found {
+      any fault in faults {
+        repeats_within(fault, Reading { ..reading, gaps: hint.gaps })
+      }
+    }
+
+    invariant every done: Gaps {
+      if counts.has(done)
+          and not _rest.has(done)
+          and (any fault in faults { repeats_within(fault, Reading { ..reading, gaps: done }) }) {
+        any hint in found { hint.gaps == done }
+      }
+    }
+
     gaps = Gaps.of(count) else continue
     parts = parts_of(faults.filter(fault => size_fits(fault, Reading { ..reading, gaps })))
     if not parts.is_empty() { found.push(Miscount { gaps, parts }) }

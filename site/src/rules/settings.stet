@@ -90,21 +90,36 @@ pub fn Settings.changes(self) -> List<Setting> {
     }
   }
 
+  @size_changes() + @stretch_changes()
+}
+
+fn Settings.size_changes(self) -> List<Setting> {
+  claim every setting: Setting {
+    result.has(setting)
+      == (setting is :size(part, size_mm)
+        and @size_mm(part) == size_mm
+        and standard.size_mm(part) != size_mm)
+  }
+
   resized = Part.all.filter(part => @size_mm(part) != standard.size_mm(part))
-  stretching = Section.all.filter(section => @stretch(section) != standard.stretch(section))
-  sizes = resized.filter_map(part => Setting.size(part, try @size_mm(part)))
-  stretches = stretching.map(section => Setting.stretch(section, @stretch(section)))
   prove every part: Part {
     resized.has(part) == (@size_mm(part) != standard.size_mm(part))
   }
 
-  prove every section: Section { stretching.has(section) == (@stretch(section) != Stretch {}) }
-  prove every part in resized {
-    @size_mm(part) is some(size_mm) and sizes.has(:size(part, size_mm))
+  resized.filter_map(part => Setting.size(part, try @size_mm(part)))
+}
+
+fn Settings.stretch_changes(self) -> List<Setting> {
+  claim every setting: Setting {
+    result.has(setting)
+      == (setting is :stretch(section, stretch)
+        and @stretch(section) == stretch
+        and stretch != Stretch {})
   }
 
-  prove every section in stretching { stretches.has(:stretch(section, @stretch(section))) }
-  sizes + stretches
+  stretching = Section.all.filter(section => @stretch(section) != Stretch {})
+  prove every section: Section { stretching.has(section) == (@stretch(section) != Stretch {}) }
+  stretching.map(section => Setting.stretch(section, @stretch(section)))
 }
 
 pub fn Settings.is_standard(self) -> Bool { @changes().is_empty() }

@@ -16,6 +16,8 @@ pub fn fits(fault: Fault, answer: Answer) -> Bool {
 
 // Whether the fault repeats at a spacing that the reading allows.
 pub fn size_fits(fault: Fault, reading: Reading) -> Bool {
+  claim result == repeats_within(fault, reading)
+
   fault.spacing() is some(spacing) and reading.allows(spacing)
 }
 
