@@ -11,6 +11,17 @@ It's a page with no server, written in Stet. Stet's pages are experimental, and 
     stet prove          # proves the claims
     stet release        # writes the site to site/dist
 
+## Crossing off a part
+
+When you've looked at a part and found nothing, press **Looked, it's clean**. It's on the card of every part that's still a suspect, and once for each part that's listed under "Where to look".
+
+- **Crossing off a part rules out that part, with all of its faults, and no other.** It fades with the reason "Looked at: clean", and the key goes on with the parts that are left. The question's number doesn't advance.
+- **Withdrawing a crossing-off leaves the same suspects as if it had never been made.** Each is listed under "Your answers". "Take one back" undoes the latest answer or crossing-off, and Start over clears them all.
+- **A part stays crossed off** when you change an answer or the settings.
+- **Crossed-off parts travel in the address,** and are set aside during practice. The browser doesn't remember them.
+- **A question that you've picked stays open** when you cross off a part or withdraw that, and a measurement that you've typed is kept.
+- **A look can miss a fault.** So when nothing fits, a crossing-off is offered for a recheck as any answer is. In practice, crossing off the strip's culprit counts as a mistake.
+
 ## Machine settings
 
 **Machine settings** fits the key to the machine as it runs today, and can be opened at any point. Saving keeps your answers and judges them afresh.
@@ -19,6 +30,7 @@ It's a page with no server, written in Stet. Stet's pages are experimental, and 
 - **Stretch** is the least and the most that the sheet stretches from a section to the finished paper, from -5.0% to 10.0%, in tenths. The least can't exceed the most, and both start at 0.
 - **A bad figure** is refused at its field, and nothing is saved. A comma parts the thousands if it stands where they do, and is otherwise a decimal mark. Putting one setting or all back to standard fills in the form, and takes effect when you save.
 - **A part's range** runs from its size with the least stretch, rounded down, to its size with the most, rounded up. A measurement fits when that range, times the gaps, meets the distance give or take its tolerance, ends included.
+- **The Rhythm advice** gives the longest felt's size as set, without stretch. The wire isn't a felt.
 - **A better tape can't break a tie** when every suspect repeats and the measurement, with all of its tolerance, lies inside every range. Where such a tie would offer Spacing, it offers to narrow the stretch instead.
 - **Settings travel in the address,** and outlast Start over. The browser remembers those that you last saved, and the bare address opens with them. Any other link is judged by its own settings, standard if it has none, and doesn't change what's remembered. Nor does Back, which undoes a save in that tab alone.
 - **An unreadable setting in a link** is taken as standard, and the page says so until your next step rewrites the address.
@@ -29,6 +41,7 @@ It's a page with no server, written in Stet. Stet's pages are experimental, and 
 1. **A tie doesn't offer a question that already has a sign for its answer,** since that would invite someone to change a true one. Scattered rough holes that show on both faces tie the granite and smooth rolls, and Face isn't offered again, though another hole that showed on just one face would separate them.
 2. **"Nothing fits" offers only the smallest rechecks.** On the standard machine, with every question answered and two signs wrong, it names neither of them in about a quarter of the cases where nothing fits.
 3. **The key splits faults, and not parts,** so that it can say what to look for. It may go on asking when one part is left, and a tie can offer a question that clears a fault but no whole part, though that's rare.
+4. **"Narrow the stretch" is offered even where the ranges differ only by rounding.** So a very exact reading can get it when the least stretch already equals the most, and there's nothing to narrow.
 
 ## The rules, and what's proved
 
