@@ -72,14 +72,16 @@ pub table prompt(question: Question) -> Str {
   :track   => "Does it keep its distance from the edge?"
 }
 
-pub table advice(question: Question) -> Str {
-  :rhythm  => "Look along the whole strip. If it has just one mark, you can’t tell: a felt may come round only every 21 meters."
-  :spacing => "Lay the tape from one mark to the same point of a later one. Spanning several gaps gives a sharper answer."
-  :shape   => "Go by the clearest mark on the strip."
-  :face    => "Turn the strip over. The underside is the one that lay on the wire. For a hole, go by where its edge is lifted."
-  :surface => "Tilt the strip under a lamp, and run a finger over the mark. For a hole, try its rim."
-  :light   => "Hold the strip up to a lamp. For a hole, judge the paper just round it."
-  :track   => "Measure in from the same edge at several places. A roll stays put, while a felt or wire is steered from side to side."
+pub fn advice(question: Question, settings: Settings) -> Text {
+  match question {
+    :rhythm => "Look along the whole strip. If it has just one mark, you can’t tell: a felt may come round only every {millimeters(settings.longest_felt_mm())}."
+    :spacing => "Lay the tape from one mark to the same point of a later one. Spanning several gaps gives a sharper answer."
+    :shape => "Go by the clearest mark on the strip."
+    :face => "Turn the strip over. The underside is the one that lay on the wire. For a hole, go by where its edge is lifted."
+    :surface => "Tilt the strip under a lamp, and run a finger over the mark. For a hole, try its rim."
+    :light => "Hold the strip up to a lamp. For a hole, judge the paper just round it."
+    :track => "Measure in from the same edge at several places. A roll stays put, while a felt or wire is steered from side to side."
+  }
 }
 
 pub table choice(sign: Sign) -> Str {

@@ -36,6 +36,8 @@ pub table Part      | label: Str          | section: Section | turn_mm: u16? {
 }
 
 // Whether the part is a loop of fabric.
-pub fn Part.is_loop(self) -> Bool {
-  self is :wire | :bottom_felt | :top_felt | :top_dryer_felt | :bottom_dryer_felt
+pub fn Part.is_loop(self) -> Bool { self == :wire or @is_felt() }
+
+pub fn Part.is_felt(self) -> Bool {
+  self is :bottom_felt | :top_felt | :top_dryer_felt | :bottom_dryer_felt
 }

@@ -71,6 +71,11 @@ pub fn Settings.size_mm(self, part: Part) -> Turn? {
   @sizes.get(part) else standard_mm
 }
 
+pub fn Settings.longest_felt_mm(self) -> Turn {
+  felts = Part.all.filter(part => part.is_felt())
+  felts.filter_map(felt => @size_mm(felt)).max() else panic("the machine has felts")
+}
+
 pub fn Settings.stretch(self, section: Section) -> Stretch {
   @stretches.get(section) else Stretch {}
 }

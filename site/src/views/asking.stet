@@ -14,7 +14,7 @@ pub view Asking(question: Question) {
     if @is_picked { "A closer look" } else { "Question {inquiry.notes.answers.size + 1}" }
   </p>
   <h2>{words.prompt(question)}</h2>
-  <p class="advice">{words.advice(question)}</p>
+  <p class="advice">{words.advice(question, inquiry.machine)}</p>
   if question == :spacing {
     <Measuring earlier={inquiry.latest_reading} key={inquiry.notes.reading()}/>
   } else {

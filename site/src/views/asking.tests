@@ -1,5 +1,5 @@
 import test_tabs { css, open_tab }
-import ./helpers { heading, suspects_shown }
+import ./helpers { heading, save_entries, suspects_shown }
 
 with test_tabs
 
@@ -40,4 +40,21 @@ test "a reload keeps the answers, and Back takes one back" {
   expect suspects_shown(tab).size == 11
   tab.back()
   expect suspects_shown(tab).size == 20 and heading(tab) == "Does the mark repeat?"
+}
+
+test "the Rhythm advice gives the longest felt's size as set" {
+  tab = open_tab("/")
+  expect tab.has_text(css("#stage .advice"), "a felt may come round only every 21,440 mm.")
+  save_entries(tab, [("Top felt size, mm", "30,000")])
+  expect tab.has_text(css("#stage .advice"), "a felt may come round only every 30,000 mm.")
+}
+
+test "the longest felt can be any of the four, whatever the wire, the stretch or practice" {
+  (settings, size) = each(
+    ("top_dryer_felt-9000", "21,380"),
+    ("bottom_felt-50000", "50,000"),
+    ("wire-50000.king_roll-40000.drying-100_100", "21,440"),
+    ("top_felt-30000&strip=1", "21,440"),
+  )
+  expect open_tab("/?settings={settings}").has_text(css("#stage .advice"), "every {size} mm.")
 }
