@@ -7,7 +7,7 @@ import ./rules/faults { Fault, faults_of, faults_under }
 import ./rules/link
 import ./rules/machine { Part }
 import ./rules/notes { Notes }
-import ./rules/questions { Answer, Question, Reading }
+import ./rules/questions { Answer, Question, Reading, Subject }
 import ./rules/recheck
 import ./rules/samples
 import ./rules/settings { Settings, standard }
@@ -78,7 +78,7 @@ pub fn reason_against(part: Part) -> Text? {
   words.reason(found.last_faults, found.answer, @machine)
 }
 
-pub fn give(answer: Answer) { settle(answer.question(), @notes.after(answer)) }
+pub fn give(answer: Answer) { settle(answer.subject(), @notes.after(answer)) }
 
 pub fn keep_typed(reading: Reading?) {
   if @sample_number is none {
@@ -88,19 +88,19 @@ pub fn keep_typed(reading: Reading?) {
 
 pub fn pick(question: Question) { move(@notes, @typed, question, @sample_number) }
 
-pub fn leave(question: Question) { settle(question, @notes) }
+pub fn leave(question: Question) { settle(:question(question), @notes) }
 
-pub fn withdraw(question: Question) {
+pub fn withdraw(subject: Subject) {
   var rest = copy @notes
-  rest.withdraw(question)
-  settle(question, rest)
+  rest.withdraw(subject)
+  settle(subject, rest)
 }
 
 pub fn withdraw_last() {
-  if @notes.answers.last() is some(answer) { withdraw(answer.question()) }
+  if @notes.answers.last() is some(answer) { withdraw(answer.subject()) }
 }
 
-pub fn start_over() { settle(:spacing, Notes()) }
+pub fn start_over() { settle(:question(:spacing), Notes()) }
 
 pub fn next_sample() {
   move(Notes(), @typed, none, (@sample_number else 0) % samples.all.size + 1)
@@ -115,9 +115,11 @@ pub fn save_settings(chosen: Settings) {
 }
 
 // Moves on from a question. If that's the real strip's spacing, what was typed for it goes.
-fn settle(question: Question, next: Notes) {
-  is_typed_done = question == :spacing and @sample_number is none
-  move(next, if is_typed_done { none } else { @typed }, none, @sample_number)
+// Settling a part interrupts no question, so one that was picked stays open.
+fn settle(subject: Subject, next: Notes) {
+  is_typed_done = subject == :question(:spacing) and @sample_number is none
+  ask = if subject is :part(_) { @picked_question } else { none }
+  move(next, if is_typed_done { none } else { @typed }, ask, @sample_number)
 }
 
 fn move(next: Notes, unused: Reading?, ask: Question?, strip: SampleNumber?) {

@@ -125,3 +125,12 @@ test "settings apply even if the browser can't remember them" {
   save_stretched(tab)
   expect heading(tab) == "It’s probably the breast roll"
 }
+
+test "any part that's crossed off in a link fades with its reason, and isn't a question answered" {
+  part = each(Part.all)
+  tab = open_tab("/?answers=clean-{part.name}")
+  expect tab.texts(css(".label.out b")) == [part.label]
+  expect tab.texts(css(".label.out span")) == ["Looked at: clean"]
+  expect tab.count(css(".part.out")) == 1 and tab.count(css(".out[data-part={part.name}]")) == 1
+  expect tab.texts(css("#tally")) == ["19 parts left"] and tab.is_visible("Question 1")
+}

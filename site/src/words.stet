@@ -1,7 +1,7 @@
 // How the page puts sizes, questions, answers and reasons into words.
 import ./rules/faults { Fault }
 import ./rules/machine { Part }
-import ./rules/questions { Answer, Question, Reading, Sign }
+import ./rules/questions { Answer, Question, Reading, Sign, Subject }
 import ./rules/settings { Range, Settings, Stretch, percent }
 
 pub fn millimeters(length: Int) -> Text { "{length.with_commas()} mm" }
@@ -49,6 +49,14 @@ pub fn given(answer: Answer) -> Text {
     :saw(sign) => choice(sign)
     :measured(tape) => reading(tape)
     :cant_tell(_) => "Can’t tell"
+    :clean(_) => "Looked, it’s clean"
+  }
+}
+
+pub fn subject(about: Subject) -> Text {
+  match about {
+    :question(question) => topic(question)
+    :part(part) => part.label
   }
 }
 
@@ -78,7 +86,8 @@ pub fn advice(question: Question, settings: Settings) -> Text {
     :spacing => "Lay the tape from one mark to the same point of a later one. Spanning several gaps gives a sharper answer."
     :shape => "Go by the clearest mark on the strip."
     :face => "Turn the strip over. The underside is the one that lay on the wire. For a hole, go by where its edge is lifted."
-    :surface => "Tilt the strip under a lamp, and run a finger over the mark. For a hole, try its rim."
+    :surface =>
+      "Tilt the strip under a lamp, and run a finger over the mark. For a hole, try its rim."
     :light => "Hold the strip up to a lamp. For a hole, judge the paper just round it."
     :track => "Measure in from the same edge at several places. A roll stays put, while a felt or wire is steered from side to side."
   }
@@ -148,9 +157,10 @@ table fragment(sign: Sign) -> Text {
 // instead.
 pub fn reason(faults: [Fault], answer: Answer, settings: Settings) -> Text {
   if answer is :measured(tape) { return spacing_reason(faults, tape, settings) }
-  signs = answer.question().signs().filter(sign => faults.any(fault => fault.signs.has(sign)))
+  question = answer.question() else return "Looked at: clean"
+  signs = question.signs().filter(sign => faults.any(fault => fault.signs.has(sign)))
   instead = listed(signs.map(fragment), "or")
-  match answer.question() {
+  match question {
     :shape => "Would leave {instead}"
     :face => "Would show {instead}"
     :surface => "Surface would be {instead}"

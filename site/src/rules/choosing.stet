@@ -41,7 +41,7 @@ spec fn is_likely(culprit: Fault, answer: Answer) -> Bool {
     :saw(_) => is_true_of(culprit, answer)
     :measured(tape) =>
       tape.gaps == 1 and tape.tolerance_mm == 20 and is_likely_distance(culprit, tape.distance_mm)
-    :cant_tell(_) => false
+    :cant_tell(_) | :clean(_) => false
   }
 }
 
@@ -223,9 +223,11 @@ pub proof fn no_way_to_break_a_tie_is_hidden(suspects: [Fault], notes: Notes, an
   }
 
   require next_question(suspects, notes) is none and separates(answer, suspects)
-  claim tiebreakers(suspects, notes).has(answer.question())
-    or notes.answer_to(answer.question()) is some(:saw(_))
-    or (answer.question() == :spacing and needs_narrower_stretch(suspects, notes))
+  claim if answer.question() is some(question) {
+    tiebreakers(suspects, notes).has(question)
+      or notes.answer_to(question) is some(:saw(_))
+      or (question == :spacing and needs_narrower_stretch(suspects, notes))
+  }
 }
 
 // Nor is anyone sent back to the strip for nothing.

@@ -1,4 +1,6 @@
-// The notes as they're kept in the page's address, such as "repeats.2830-20-1.unsure-face".
+// The notes as they're kept in the page's address, such as
+// "repeats.2830-20-1.unsure-face.clean-wire".
+import ./machine { Part }
 import ./notes { Notes }
 import ./questions { Answer, Distance, Gaps, Question, Reading, Sign, Tolerance }
 
@@ -15,7 +17,7 @@ pub fn write(notes: Notes) -> Text {
 }
 
 // An address carries these as they are, so nothing has to be escaped.
-spec fn is_in_a_word(byte: u8) -> Bool { byte is 'a'..='z' | '0'..='9' | '-' }
+spec fn is_in_a_word(byte: u8) -> Bool { byte is 'a'..='z' | '0'..='9' | '-' | '_' }
 
 fn write_answer(answer: Answer) -> Text {
   claim read_answer(result) == answer
@@ -25,6 +27,7 @@ fn write_answer(answer: Answer) -> Text {
     :saw(sign) => sign.name
     :measured(reading) => "{reading.distance_mm}-{reading.tolerance_mm}-{reading.gaps}"
     :cant_tell(question) => "unsure-{question.name}"
+    :clean(part) => "clean-{part.name}"
   }
 }
 
@@ -42,6 +45,7 @@ fn answers_in(text: Str) -> List<Answer> {
 fn read_answer(word: Str) -> Answer? {
   (first, some(rest)) = word.cut('-') else return Answer.saw(try Sign.from_name(word))
   if first == "unsure" { return Answer.cant_tell(try Question.from_name(rest)) }
+  if first == "clean" { return Answer.clean(try Part.from_name(rest)) }
   (tolerance, some(gaps)) = rest.cut('-') else return none
   Answer.measured(Reading {
     distance_mm: try Distance.of(try first.to_int()),
@@ -84,6 +88,9 @@ test "a word with a piece too many, or a number out of range, is left out" {
     "hole-",
     "unsure",
     "unsure-face-top",
+    "clean",
+    "clean-winder",
+    "clean-wire-top",
     "2830-20-1-1",
     "2830--20-1",
     "-2830-20-1",

@@ -1,19 +1,19 @@
-// The answers that have been given about one strip.
+// The answers that have been given about one strip, and the parts that have been crossed off.
 import ./faults { Fault }
-import ./questions { Answer, Question, Reading }
+import ./questions { Answer, Question, Reading, Subject }
 import ./suspects
 
-// The answers are in the order that they were given, and no question has two.
+// The answers are in the order that they were given, and no question or part has two.
 pub type Notes { pub readonly answers: List<Answer> }
   claim every later in 0..@answers.size {
-    every earlier in 0..later { @answers[earlier].question() != @answers[later].question() }
+    every earlier in 0..later { @answers[earlier].subject() != @answers[later].subject() }
   }
 
 pub fn Notes.new() -> Notes { Notes { answers: [] } }
 
 // The notes after giving each of these answers in turn.
 pub fn Notes.of(answers: [Answer]) -> Notes {
-  claim if repeats_no_question(answers) { result.answers == answers }
+  claim if repeats_no_subject(answers) { result.answers == answers }
 
   var notes = Notes()
   for answer in answers { notes.record(answer) }
@@ -21,9 +21,9 @@ pub fn Notes.of(answers: [Answer]) -> Notes {
   notes
 }
 
-spec fn repeats_no_question(answers: [Answer]) -> Bool {
+spec fn repeats_no_subject(answers: [Answer]) -> Bool {
   every later in 0..answers.size {
-    every earlier in 0..later { answers[earlier].question() != answers[later].question() }
+    every earlier in 0..later { answers[earlier].subject() != answers[later].subject() }
   }
 }
 
@@ -42,23 +42,23 @@ pub fn Notes.reading(self) -> Reading? {
   if @answer_to(:spacing) is some(:measured(reading)) { reading } else { none }
 }
 
-// Adds an answer, in place of any earlier one to its question.
+// Adds an answer, in place of any earlier one on its subject.
 pub fn Notes.record(edit self, answer: Answer) {
   claim @answers.last() == answer
-  claim @answers == (old @answers).filter(other => other.question() != answer.question()) + [answer]
+  claim @answers == (old @answers).filter(other => other.subject() != answer.subject()) + [answer]
   claim every other in @answers { other == answer or (old @answers).has(other) }
-  claim every other in old @answers { other.question() == answer.question() or @answers.has(other) }
+  claim every other in old @answers { other.subject() == answer.subject() or @answers.has(other) }
 
-  @withdraw(answer.question())
+  @withdraw(answer.subject())
   @answers.push(answer)
 }
 
-pub fn Notes.withdraw(edit self, question: Question) {
-  claim @answers == (old @answers).filter(answer => answer.question() != question)
-  claim every answer in @answers { answer.question() != question and (old @answers).has(answer) }
-  claim every answer in old @answers { answer.question() == question or @answers.has(answer) }
+pub fn Notes.withdraw(edit self, subject: Subject) {
+  claim @answers == (old @answers).filter(answer => answer.subject() != subject)
+  claim every answer in @answers { answer.subject() != subject and (old @answers).has(answer) }
+  claim every answer in old @answers { answer.subject() == subject or @answers.has(answer) }
 
-  if @answers.find_where(answer => answer.question() == question) is some(at) {
+  if @answers.find_where(answer => answer.subject() == subject) is some(at) {
     _ = @answers.remove(at)
   }
 }
@@ -74,7 +74,7 @@ pub proof fn doubt_eliminates_nothing(faults: [Fault], notes: Notes, question: Q
 pub fn Notes.after(self, answer: Answer) -> Notes {
   claim every other: Answer {
     result.answers.has(other)
-      == (other == answer or (@answers.has(other) and other.question() != answer.question()))
+      == (other == answer or (@answers.has(other) and other.subject() != answer.subject()))
   }
 
   var changed = self
@@ -91,7 +91,14 @@ test "a second answer to a question replaces the first" {
 
 test "withdrawing an answer leaves the others in order" {
   var notes = Notes().after(:saw(:hole)).after(:saw(:top)).after(:cant_tell(:light))
-  notes.withdraw(:shape)
-  notes.withdraw(:shape)
+  notes.withdraw(:question(:shape))
+  notes.withdraw(:question(:shape))
   expect notes.answers == [:saw(:top), :cant_tell(:light)]
+}
+
+test "each part is crossed off once, and is withdrawn alone" {
+  var notes = Notes.of([:clean(:wire), :saw(:hole), :clean(:headbox), :clean(:wire), :saw(:dent)])
+  expect notes.answers == [:clean(:headbox), :clean(:wire), :saw(:dent)]
+  notes.withdraw(:part(:wire))
+  expect notes.answers == [:clean(:headbox), :saw(:dent)]
 }

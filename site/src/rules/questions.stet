@@ -1,4 +1,5 @@
 // What the key can ask, and what can be answered.
+import ./machine { Part }
 import ./settings { Range }
 
 pub type Question = rhythm | spacing | shape | face | surface | light | track
@@ -59,12 +60,21 @@ pub fn Reading.lies_inside(self, range: Range) -> Bool {
   range.low_mm * @gaps + @tolerance_mm <= @distance_mm <= range.high_mm * @gaps - @tolerance_mm
 }
 
-pub type Answer = saw(Sign) | measured(Reading) | cant_tell(Question)
+// An answer of `clean` crosses off a part that has been looked at. The key never asks for one.
+pub type Answer = saw(Sign) | measured(Reading) | cant_tell(Question) | clean(Part)
 
-pub fn Answer.question(self) -> Question {
+// What an answer is about.
+pub type Subject = question(Question) | part(Part)
+
+pub fn Answer.subject(self) -> Subject {
   match self {
-    :saw(sign) => sign.question
-    :measured(_) => :spacing
-    :cant_tell(question) => question
+    :saw(sign) => :question(sign.question)
+    :measured(_) => :question(:spacing)
+    :cant_tell(question) => :question(question)
+    :clean(part) => :part(part)
   }
+}
+
+pub fn Answer.question(self) -> Question? {
+  if @subject() is :question(question) { question } else { none }
 }

@@ -1,7 +1,7 @@
 // Spoiled strips to practice on.
 import ./machine { Part }
 import ./notes { Notes }
-import ./questions { Answer, Question, Reading, Sign }
+import ./questions { Answer, Question, Reading, Sign, Subject }
 import ./settings { standard }
 
 // `signs` has one sign for each question. `tape` is laid from one clear mark to the next, and any
@@ -51,9 +51,9 @@ pub fn Sample.sign(self, question: Question) -> Sign {
   @signs.first_where(sign => sign.question == question) else panic("a sample has every sign")
 }
 
-// The questions whose answers aren't what this strip shows.
-pub fn Sample.misread(self, notes: Notes) -> List<Question> {
-  notes.answers.filter(answer => not @bears_out(answer)).map(answer => answer.question())
+// The questions whose answers aren't what this strip shows, and its culprit if that's crossed off.
+pub fn Sample.misread(self, notes: Notes) -> List<Subject> {
+  notes.answers.filter(answer => not @bears_out(answer)).map(answer => answer.subject())
 }
 
 fn Sample.bears_out(self, answer: Answer) -> Bool {
@@ -62,5 +62,6 @@ fn Sample.bears_out(self, answer: Answer) -> Bool {
     :measured(reading) =>
       @tape is not none and standard.range(@culprit) is some(range) and reading.allows(range)
     :cant_tell(_) => true
+    :clean(part) => part != @culprit
   }
 }

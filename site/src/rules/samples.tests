@@ -25,5 +25,6 @@ test "all of a sample's signs come from one of its culprit's faults" {
 
 test "a wrong sign or distance is a misreading, and a doubt isn't" {
   notes = Notes().after(:saw(:top)).after(:saw(:hole)).after(:cant_tell(:light))
-  expect all[0].misread(notes.after(:measured(Reading { distance_mm: 2_380 }))) == [:face, :spacing]
+  expect all[0].misread(notes.after(:measured(Reading { distance_mm: 2_380 })))
+    == [:question(:face), :question(:spacing)]
 }

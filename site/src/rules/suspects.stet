@@ -11,6 +11,7 @@ pub fn fits(fault: Fault, answer: Answer) -> Bool {
     :saw(sign) => fault.signs.has(sign)
     :measured(reading) => fault.signs.has(:scattered) or size_fits(fault, reading)
     :cant_tell(_) => true
+    :clean(part) => fault.part != part
   }
 }
 
@@ -143,12 +144,13 @@ pub proof fn a_stretch_within_the_settings_keeps_the_culprit(
   }
 }
 
-// Whether someone could truthfully give this answer about the culprit's marks.
+// Whether someone could truthfully give this answer about the culprit.
 pub spec fn is_true_of(culprit: Fault, answer: Answer) -> Bool {
   match answer {
     :saw(sign) => any left in culprit.signs { left == sign }
     :measured(tape) => could_read(culprit, tape)
     :cant_tell(_) => true
+    :clean(part) => part != culprit.part
   }
 }
 

@@ -51,3 +51,8 @@ test "a measurement fits a range up to the very end of its tolerance" {
   parts = parts_of(remaining(faults_under(stretching), answers))
   expect parts.map(part => "{part.name}").join(" ") == kept
 }
+
+test "crossing off a part takes all of its faults, and no others" {
+  part = each(Part.all)
+  expect remaining(known_faults, [:clean(part)]) == known_faults.filter(fault => fault.part != part)
+}

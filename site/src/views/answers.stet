@@ -56,7 +56,7 @@ view Row(question: Question) {
       <button
         class="ghost icon small"
         aria-label="Withdraw {words.topic(question)}"
-        on.click={inquiry.withdraw(question)}
+        on.click={inquiry.withdraw(:question(question))}
       >
         <Icon name={icons.x}/>
       </button>

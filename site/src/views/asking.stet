@@ -9,9 +9,10 @@ import ./swatch { Swatch }
 
 pub view Asking(question: Question) {
   live is_picked = inquiry.picked_question is not none
+  live answered = inquiry.notes.answers.count(answer => answer.question() is not none)
 
   <p class="kicker">
-    if @is_picked { "A closer look" } else { "Question {inquiry.notes.answers.size + 1}" }
+    if @is_picked { "A closer look" } else { "Question {@answered + 1}" }
   </p>
   <h2>{words.prompt(question)}</h2>
   <p class="advice">{words.advice(question, inquiry.machine)}</p>

@@ -1,7 +1,7 @@
 // What to recheck when no fault fits the answers.
 import ../inquiry
 import ../rules/faults { Fault }
-import ../rules/questions { Answer, Reading }
+import ../rules/questions { Answer, Reading, Subject }
 import ../rules/recheck
 import ../rules/suspects { parts_of }
 import ../words
@@ -26,8 +26,8 @@ view Doubt(doubted: [Answer], is_first: Bool) {
     <p class="aside">
       if is_first { "Recheck first" } else { "Or else" }
     </p>
-    for answer in doubted key answer.question() {
-      <h3>"{words.topic(answer.question())}: {words.given(answer)}"</h3>
+    for answer in doubted key answer.subject() {
+      <h3>"{words.subject(answer.subject())}: {words.given(answer)}"</h3>
     }
     <p class="revived">
       "Without {if doubted.size == 1 { "this answer" } else { "these answers" }}, "
@@ -37,13 +37,30 @@ view Doubt(doubted: [Answer], is_first: Bool) {
       <TapeHints reading={reading} faults={revived}/>
     }
     <div class="row">
-      for answer in doubted key answer.question() {
-        <button class="small" class.primary={is_first} on.click={inquiry.pick(answer.question())}>
-          "Recheck the {words.topic(answer.question()).lower_ascii()}"
-        </button>
+      for answer in doubted key answer.subject() {
+        <Recheck subject={answer.subject()} is_first={is_first}/>
       }
     </div>
   </li>
+}
+
+view Recheck(subject: Subject, is_first: Bool) {
+  match subject {
+    :question(question) => <button
+      class="small"
+      class.primary={is_first}
+      on.click={inquiry.pick(question)}
+    >
+      "Recheck the {words.topic(question).lower_ascii()}"
+    </button>
+    :part(part) => <button
+      class="small"
+      class.primary={is_first}
+      on.click={inquiry.withdraw(subject)}
+    >
+      "Suspect the {words.name(part)} again"
+    </button>
+  }
 }
 
 view TapeHints(reading: Reading, faults: [Fault]) {

@@ -92,3 +92,30 @@ test "rechecks and miscounts follow the ranges" {
   expect tab.texts(css(".checks h3"))[0] == "Shape: A hole"
   expect tab.texts(css(".revived"))[0] == "Without this answer, the breast roll would fit."
 }
+
+test "a crossing-off that leaves nothing is offered for a recheck" {
+  tab = open_tab("/?answers=repeats.4712-20-1.top.clean-top_dryers")
+  expect tab.texts(css(".checks h3")) == [
+    "Top dryers: Looked, it’s clean",
+    "Face: The top",
+    "Spacing: 4,712 ± 20 mm",
+    "Rhythm: Evenly spaced",
+  ]
+
+  // Eight parts repeat on top and five scatter there, and the top dryers are among both.
+  expect tab.texts(css(".revived")) == [
+    "Without this answer, the top dryers would fit.",
+    "Without this answer, the bottom dryers would fit.",
+    "Without this answer, 7 parts would fit.",
+    "Without this answer, 4 parts would fit.",
+  ]
+  expect tab.count(css(".gauge")) == 1 and tab.count(css(".gauge .fits")) == 0
+  tab.click("Suspect the top dryers again")
+  expect heading(tab) == "It’s probably the top dryers"
+}
+
+test "a miscount isn't suggested for a part that's crossed off" {
+  tab = open_tab("/?answers=repeats.3770-20-1.clean-calender_roll")
+  expect tab.texts(css(".checks h3")) == ["Spacing: 3,770 ± 20 mm", "Rhythm: Evenly spaced"]
+  expect tab.count(css(".miscount")) == 0
+}

@@ -37,7 +37,7 @@ pub view Practice(number: inquiry.SampleNumber) {
 }
 
 fn outcome(sample: Sample) -> Text {
-  misread = sample.misread(inquiry.notes).map(it => "the {words.topic(it).lower_ascii()}")
+  misread = sample.misread(inquiry.notes).map(it => "the {words.subject(it).lower_ascii()}")
   if not misread.is_empty() {
     return "Not quite. Look again at {words.listed(misread, "and")}."
   }

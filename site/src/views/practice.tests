@@ -119,3 +119,12 @@ test "a practice strip uses the standard machine, and the settings come back aft
   tab.click("Start over")
   expect tab.address() == "/?{stretched}"
 }
+
+test "a strip isn't solved while its culprit is crossed off" {
+  (part, outcome) = each(
+    ("smooth_roll", "Not quite. Look again at the smooth roll."),
+    ("dandy_roll", "Solved. It was the smooth roll."),
+  )
+  tab = open_tab("/?answers=repeats.2830-20-1.pale.clean-{part}&strip=1")
+  expect tab.texts(css(".outcome")) == [outcome]
+}
