@@ -16,7 +16,8 @@ li { display: flex; align-items: center; margin: 0; border-bottom: 1px solid var
   text-align: start;
 }
 .entry span { color: var(--soft-ink) }
-.entry:hover b { text-decoration: underline }
+button.entry:hover b { text-decoration: underline }
+.crossed-off .entry { grid-template-columns: minmax(3.8rem, max-content) 1fr; gap: 0.5rem }
 
 .blank b { color: var(--soft-ink); font: italic 0.9rem var(--serif) }
 .doubted b {

@@ -1,7 +1,9 @@
-// Every question, with the answer that it has so far. Any of them can be changed or withdrawn.
+// Every question, with the answer that it has so far, and then the parts that are crossed off. Any
+// of them can be withdrawn, and an answer to a question can be changed.
 import icons { Icon }
 import ../inquiry
-import ../rules/questions { Question }
+import ../rules/machine { Part }
+import ../rules/questions { Answer, Question, Subject }
 import ../words
 
 pub view Answers() {
@@ -12,6 +14,9 @@ pub view Answers() {
     </header>
     <ul>
       for question in Question.all { <Row question={question}/> }
+      for answer in inquiry.notes.answers key answer.subject() {
+        if answer is :clean(part) { <CrossedOff part={part}/> }
+      }
     </ul>
     <footer>
       <button
@@ -37,12 +42,11 @@ pub view Answers() {
 view Row(question: Question) {
   live given = inquiry.notes.answer_to(question)
   live shown = @given.map(answer => words.given(answer)) else "Not asked"
-  live is_doubted = @given is some(answer) and inquiry.doubts.any(doubted => doubted.has(answer))
 
   <li
     class.open={inquiry.open_question == question}
     class.blank={@given is none}
-    class.doubted={@is_doubted}
+    class.doubted={@given is some(answer) and is_doubted(answer)}
   >
     <button
       class="plain entry"
@@ -52,14 +56,28 @@ view Row(question: Question) {
       <span>{words.topic(question)}</span>
       <b>{@shown}</b>
     </button>
-    if @given is not none {
-      <button
-        class="ghost icon small"
-        aria-label="Withdraw {words.topic(question)}"
-        on.click={inquiry.withdraw(:question(question))}
-      >
-        <Icon name={icons.x}/>
-      </button>
-    }
+    if @given is not none { <Withdraw subject={:question(question)}/> }
   </li>
 }
+
+view CrossedOff(part: Part) {
+  <li class="crossed-off" class.doubted={is_doubted(:clean(part))}>
+    <p class="entry">
+      <span>{part.label}</span>
+      <b>{words.given(:clean(part))}</b>
+    </p>
+    <Withdraw subject={:part(part)}/>
+  </li>
+}
+
+view Withdraw(subject: Subject) {
+  <button
+    class="ghost icon small"
+    aria-label="Withdraw {words.subject(subject)}"
+    on.click={inquiry.withdraw(subject)}
+  >
+    <Icon name={icons.x}/>
+  </button>
+}
+
+fn is_doubted(answer: Answer) -> Bool { inquiry.doubts.any(doubted => doubted.has(answer)) }

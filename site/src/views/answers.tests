@@ -61,3 +61,39 @@ test "answers are taken back from the latest, and not from the bottom of the lis
   tab.click("Take one back")
   expect tab.address() == "/" and tab.is_disabled("Take one back")
 }
+
+test "crossed-off parts are listed in order, and any of them can be withdrawn" {
+  tab = open_tab("/?answers=clean-reel_drum.repeats.clean-wire.clean-king_roll")
+  expect tab.texts(css(".crossed-off span")) == ["Reel drum", "Wire", "King roll"]
+  expect tab.texts(css("#tally")) == ["16 parts left"]
+  tab.click("Withdraw Wire")
+  expect tab.texts(css(".crossed-off span")) == ["Reel drum", "King roll"]
+  expect tab.texts(css("#tally")) == ["17 parts left"] and suspects_shown(tab).has("Wire")
+}
+
+test "answers and crossings-off are taken back in one order" {
+  tab = open_tab("/?answers=clean-wire.repeats.clean-king_roll")
+  for address in ["/?answers=clean-wire.repeats", "/?answers=clean-wire", "/"] {
+    tab.click("Take one back")
+    expect tab.address() == address
+  }
+}
+
+test "a part stays crossed off when an answer changes" {
+  tab = open_tab("/?answers=repeats.clean-wire")
+  tab.click("Rhythm: Evenly spaced")
+  tab.click("Unbroken")
+  expect suspects_shown(tab).size == 10
+  expect tab.texts(css("#label-wire span")) == ["Looked at: clean"]
+}
+
+test "withdrawing a crossing-off doesn't bring back a part that an answer rules out" {
+  tab = open_tab("/?answers=clean-headbox.repeats")
+  tab.click("Withdraw Headbox")
+  expect tab.texts(css("#label-headbox span")) == ["Would be scattered or run unbroken"]
+}
+
+test "a crossing-off is marked when it's one to recheck" {
+  tab = open_tab("/?answers=clean-wire.repeats.1885-20-1.clean-calender_roll")
+  expect tab.texts(css(".crossed-off.doubted span")) == ["Calender roll"]
+}
