@@ -44,12 +44,14 @@ pub fn reading(tape: Reading) -> Text {
   "{tape.distance_mm.with_commas()} ± {millimeters(tape.tolerance_mm)}{span}"
 }
 
+pub const cross_off = "Looked, it’s clean"
+
 pub fn given(answer: Answer) -> Text {
   match answer {
     :saw(sign) => choice(sign)
     :measured(tape) => reading(tape)
     :cant_tell(_) => "Can’t tell"
-    :clean(_) => "Looked, it’s clean"
+    :clean(_) => "Looked clean"
   }
 }
 

@@ -1,4 +1,5 @@
 import test_tabs { BrowserTab, css }
+import ../rules/machine { Part }
 
 // The parts that the drawing labels as suspects, in alphabetical order.
 pub fn suspects_shown(tab: BrowserTab) -> List<Text> {
@@ -6,6 +7,11 @@ pub fn suspects_shown(tab: BrowserTab) -> List<Text> {
 }
 
 pub fn heading(tab: BrowserTab) -> Text { tab.texts(css("#stage h2")).join("|") }
+
+pub fn cross_off(tab: BrowserTab, part: Part) {
+  tab.click(css("#label-{part.name}"))
+  tab.click(css("dialog button", text: "Looked, it’s clean"))
+}
 
 // This is the part of an address that gives the standard sizes a sheet that stretches.
 pub const stretched = "settings=forming-25_35.pressing-10_20.drying-0_5"

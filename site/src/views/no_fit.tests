@@ -96,7 +96,7 @@ test "rechecks and miscounts follow the ranges" {
 test "a crossing-off that leaves nothing is offered for a recheck" {
   tab = open_tab("/?answers=repeats.4712-20-1.top.clean-top_dryers")
   expect tab.texts(css(".checks h3")) == [
-    "Top dryers: Looked, it’s clean",
+    "Top dryers: Looked clean",
     "Face: The top",
     "Spacing: 4,712 ± 20 mm",
     "Rhythm: Evenly spaced",

@@ -9,6 +9,11 @@ import ../rules/suspects { fits }
 import ../words
 
 pub view PartCard(part: Part, on.close) {
+  fn cross_off() {
+    inquiry.give(:clean(part))
+    on.close()
+  }
+
   <dialog.Dialog class="part-card" aria-label={part.label} on.close={on.close()}>
     <header>
       <div>
@@ -26,6 +31,11 @@ pub view PartCard(part: Part, on.close) {
       </button>
     </header>
     <p class="advice">{job(part)}</p>
+    if inquiry.suspect_parts.has(part) {
+      <p><button on.click={cross_off()}>{words.cross_off}</button></p>
+    } else if inquiry.notes.answers.has(:clean(part)) {
+      <p class="clash">"You said: {words.given(:clean(part)).lower_ascii()}"</p>
+    }
     for fault in faults_of(part, inquiry.machine) key fault.title { <FaultEntry fault={fault}/> }
   </dialog.Dialog>
 }
