@@ -2,7 +2,7 @@
 // the control that's pressed, through the address, to the list of answers.
 import test_tabs { css, open_tab }
 import ./rules/questions { Sign }
-import ./views/helpers { heading, save_entries, save_stretched, stretched }
+import ./views/helpers { cross_off, heading, save_entries, save_stretched, stretched }
 
 with test_tabs
 
@@ -133,4 +133,17 @@ test "any part that's crossed off in a link fades with its reason, and isn't a q
   expect tab.texts(css(".label.out span")) == ["Looked at: clean"]
   expect tab.count(css(".part.out")) == 1 and tab.count(css(".out[data-part={part.name}]")) == 1
   expect tab.texts(css("#tally")) == ["19 parts left"] and tab.is_visible("Question 1")
+}
+
+test "a crossing-off outlasts a save and travels in the link, but isn't remembered" {
+  tab = open_tab("/?answers=repeats.4712-20-1.unsure-face")
+  cross_off(tab, :top_dryers)
+  save_entries(tab, [("Drying most stretch, %", "0.5")])
+  for shown in [tab, open_tab(tab.address(), browser: "phone")] {
+    expect heading(shown) == "It’s probably the bottom dryers" and shown.is_visible("Not standard")
+    expect shown.texts(css("#label-top_dryers span")) == ["Looked at: clean"]
+  }
+
+  tab.visit("/")
+  expect tab.address() == "/?settings=drying-0_5" and tab.texts(css("#tally")) == ["20 parts left"]
 }

@@ -1,5 +1,5 @@
 import test_tabs { css, open_tab }
-import ./helpers { heading, stretched }
+import ./helpers { cross_off, heading, stretched }
 
 with test_tabs
 
@@ -127,4 +127,16 @@ test "a strip isn't solved while its culprit is crossed off" {
   )
   tab = open_tab("/?answers=repeats.2830-20-1.pale.clean-{part}&strip=1")
   expect tab.texts(css(".outcome")) == [outcome]
+}
+
+test "crossed-off parts are set aside during practice, which has its own" {
+  tab = open_tab("/?answers=repeats.4712-20-1.unsure-face")
+  cross_off(tab, :top_dryers)
+  tab.click("Try a practice strip")
+  expect tab.texts(css("#tally")) == ["20 parts left"]
+  cross_off(tab, :bottom_dryers)
+  expect tab.texts(css(".crossed-off span")) == ["Bottom dryers"]
+  tab.click("Stop practicing")
+  expect tab.texts(css(".crossed-off span")) == ["Top dryers"]
+  expect heading(tab) == "It’s probably the bottom dryers"
 }

@@ -59,16 +59,28 @@ view Tied() {
 
 view Checks() {
   <ul class="checks">
-    for fault in inquiry.suspects key (fault.part, fault.title) {
-      <li>
-        <p class="aside">
-          <b>{fault.part.label}</b> " · {words.size_of(fault.part, inquiry.machine)}"
-        </p>
-        <h3>{fault.title}</h3>
-        <p>{fault.check}</p>
-      </li>
-    }
+    for part in inquiry.suspect_parts { <Check part={part}/> }
   </ul>
+}
+
+// A part's faults stand together, since its button crosses off all of them.
+view Check(part: Part) {
+  <li>
+    <p class="aside">
+      <b id="check-{part.name}">{part.label}</b> " · {words.size_of(part, inquiry.machine)}"
+    </p>
+    for fault in inquiry.suspects.filter(fault => fault.part == part) key fault.title {
+      <h3>{fault.title}</h3>
+      <p>{fault.check}</p>
+    }
+    <button
+      class="small"
+      aria-describedby="check-{part.name}"
+      on.click={inquiry.give(:clean(part))}
+    >
+      {words.cross_off}
+    </button>
+  </li>
 }
 
 view MoreQuestions(lead: Str, questions: [Question]) {

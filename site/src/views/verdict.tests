@@ -1,4 +1,4 @@
-import test_tabs { css, open_tab }
+import test_tabs { css, in_row, open_tab }
 import ./helpers { heading, stretched, suspects_shown }
 
 with test_tabs
@@ -124,4 +124,34 @@ test "the spacing is offered once the tolerance reaches outside a range" {
 test "twins share a range, so no stretch could separate them" {
   tab = open_tab("/?answers=repeats.4724-5-1.unsure-face&{stretched}")
   expect tab.texts(css(".more button")) == ["Face"]
+}
+
+test "crossing off one of two tied parts names the other, until that's undone" {
+  tab = open_tab("/?answers=repeats.4712-20-1.unsure-face")
+  expect tab.texts(css(".checks button")) == ["Looked, it’s clean", "Looked, it’s clean"]
+  tab.click(in_row("Top dryers", "Looked, it’s clean"))
+  expect tab.texts(css("#label-top_dryers.out span")) == ["Looked at: clean"]
+  expect heading(tab) == "It’s probably the bottom dryers"
+
+  if each(true, false) { tab.click("Withdraw Top dryers") } else { tab.back() }
+  expect heading(tab) == "2 parts are tied"
+    and suspects_shown(tab) == ["Bottom dryers", "Top dryers"]
+}
+
+test "a part with two faults has one button, which crosses off both" {
+  tab = open_tab("/?answers=repeats.9515-20-1.unsure-shape.unsure-light.unsure-face.unsure-surface")
+  expect tab.texts(css(".checks b, .checks h3, .checks button")) == [
+    "Bottom felt", "Grit lodged in the nap", "Looked, it’s clean",
+    "Top felt", "A worn seam", "A wad pressed into the nap", "Looked, it’s clean",
+  ]
+  tab.click(in_row("Top felt", "Looked, it’s clean"))
+  expect tab.texts(css(".checks h3")) == ["Grit lodged in the nap"]
+  tab.press_in("Looked, it’s clean", "enter")
+  expect heading(tab) == "Nothing on this machine fits"
+}
+
+test "a double click crosses off only one part" {
+  tab = open_tab("/?answers=repeats.4712-20-1.unsure-face")
+  tab.double_click(in_row("Top dryers", "Looked, it’s clean"))
+  expect heading(tab) == "It’s probably the bottom dryers"
 }
