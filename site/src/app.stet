@@ -64,8 +64,8 @@ view SmallPrint() {
     </p>
     <p class="aside">
       <b>"Handing over? "</b>
-      "Your answers and settings are in this page’s address. Send the link, and the next shift "
-      "starts where you left off."
+      "Your answers, crossed-off parts and settings are in this page’s address. Send the link, "
+      "and the next shift starts where you left off."
     </p>
   </footer>
 }

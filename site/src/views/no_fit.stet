@@ -8,10 +8,16 @@ import ../words
 import ./gauge { Gauge }
 
 pub view NoFit() {
+  live is_match_crossed_off = inquiry.doubts.any(doubted => doubted is [:clean(_)])
+
   <p class="kicker">"No match"</p>
   <h2>"Nothing on this machine fits"</h2>
   <p class="advice">
-    "No known fault leaves all of that, so an answer is probably off. "
+    if @is_match_crossed_off {
+      "You’ve crossed off every part that fits, so a look or an answer is probably off. "
+    } else {
+      "No known fault leaves all of that, so an answer is probably off. "
+    }
     "If they and the machine’s settings all hold up, the cause is one that this key doesn’t know."
   </p>
   <ul class="checks">

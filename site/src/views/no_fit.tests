@@ -119,3 +119,12 @@ test "a miscount isn't suggested for a part that's crossed off" {
   expect tab.texts(css(".checks h3")) == ["Spacing: 3,770 ± 20 mm", "Rhythm: Evenly spaced"]
   expect tab.count(css(".miscount")) == 0
 }
+
+test "a mark isn't called unknown when its fault has only been crossed off" {
+  (distance_mm, opening) = each(
+    (1_885, "You’ve crossed off every part that fits"),
+    (3_770, "No known fault leaves all of that"),
+  )
+  tab = open_tab("/?answers=repeats.{distance_mm}-20-1.clean-calender_roll")
+  expect tab.texts(css("#stage .advice"))[0].starts_with(opening)
+}
