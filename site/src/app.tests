@@ -29,6 +29,16 @@ test "the largest settings and reading are judged, and fit a phone" {
   expect not tab.overflows_horizontally(css("html"))
 }
 
+test "every part can be crossed off with every question answered, and that fits a phone" {
+  set_time_limit(120s)
+  crossed_off = Part.all.map(part => "clean-{part.name}").join(".")
+  tab = open_tab("/?answers=repeats.21380-20-1.dent.underside.plain.even.wanders.{crossed_off}")
+  tab.resize(340, 700)
+  expect tab.count(css(".crossed-off")) == 20 and tab.texts(css("#tally")) == ["0 parts left"]
+  expect tab.texts(css(".checks button")) == ["Suspect the bottom dryer felt again"]
+  expect not tab.overflows_horizontally(css("html"))
+}
+
 test "a phone's first screen shows a whole choice" {
   set_time_limit(120s)
   tab = open_tab("/")

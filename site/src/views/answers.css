@@ -17,7 +17,7 @@ li { display: flex; align-items: center; margin: 0; border-bottom: 1px solid var
 }
 .entry span { color: var(--soft-ink) }
 button.entry:hover b { text-decoration: underline }
-.crossed-off .entry { grid-template-columns: minmax(3.8rem, max-content) 1fr; gap: 0.5rem }
+.crossed-off .entry { grid-template-columns: 7.5rem 1fr }
 
 .blank b { color: var(--soft-ink); font: italic 0.9rem var(--serif) }
 .doubted b {

@@ -3,6 +3,7 @@
 header { display: flex; flex-wrap: nowrap; align-items: start; justify-content: space-between; gap: 1rem }
 h2 { margin: 0.2rem 0 0; font-size: 1.8rem }
 .range { margin-top: 0.3rem }
+.advice + p { margin-bottom: 0.8rem }
 h3 { font-size: 1.15rem }
 
 article {
