@@ -90,11 +90,7 @@ pub fn pick(question: Question) { move(@notes, @typed, question, @sample_number)
 
 pub fn leave(question: Question) { settle(:question(question), @notes) }
 
-pub fn withdraw(subject: Subject) {
-  var rest = copy @notes
-  rest.withdraw(subject)
-  settle(subject, rest)
-}
+pub fn withdraw(subject: Subject) { settle(subject, @notes.without(subject)) }
 
 pub fn withdraw_last() {
   if @notes.answers.last() is some(answer) { withdraw(answer.subject()) }

@@ -1,5 +1,6 @@
 // The answers that have been given about one strip, and the parts that have been crossed off.
 import ./faults { Fault }
+import ./machine { Part }
 import ./questions { Answer, Question, Reading, Subject }
 import ./suspects
 
@@ -70,6 +71,58 @@ pub proof fn doubt_eliminates_nothing(faults: [Fault], notes: Notes, question: Q
   }
 }
 
+// Crossing off a part rules out that part, with all of its faults, and no other.
+pub proof fn crossing_off_rules_out_just_that_part(faults: [Fault], notes: Notes, part: Part) {
+  spec before = suspects.remaining(faults, notes.answers)
+  spec left = suspects.remaining(faults, notes.after(:clean(part)).answers)
+  claim every fault: Fault {
+    left.has(fault) == (before.has(fault) and fault.part != part)
+  }
+}
+
+// Whether `made` is `never_made` with this part crossed off.
+spec fn differ_by_crossing_off(made: Notes, never_made: Notes, part: Part) -> Bool {
+  not never_made.answers.has(:clean(part)) and every answer: Answer {
+    made.answers.has(answer) == (answer == :clean(part) or never_made.answers.has(answer))
+  }
+}
+
+// A crossing-off makes that one difference, and each later step keeps it until it's withdrawn. So
+// the next shift is never sent back to the part because some other answer has changed.
+pub proof fn a_crossing_off_outlasts_other_steps(
+  made: Notes,
+  never_made: Notes,
+  part: Part,
+  answer: Answer,
+  subject: Subject,
+) {
+  require answer != :clean(part) and subject != :part(part)
+
+  claim if not never_made.answers.has(:clean(part)) {
+    differ_by_crossing_off(never_made.after(:clean(part)), never_made, part)
+  }
+
+  claim if differ_by_crossing_off(made, never_made, part) {
+    differ_by_crossing_off(made.after(answer), never_made.after(answer), part)
+      and differ_by_crossing_off(made.without(subject), never_made.without(subject), part)
+  }
+}
+
+// So however much later it's withdrawn, the suspects are the same as if it had never been made.
+pub proof fn a_withdrawn_crossing_off_leaves_no_trace(
+  faults: [Fault],
+  made: Notes,
+  never_made: Notes,
+  part: Part,
+) {
+  require differ_by_crossing_off(made, never_made, part)
+
+  spec left = suspects.remaining(faults, made.without(:part(part)).answers)
+  claim every fault: Fault {
+    left.has(fault) == suspects.remaining(faults, never_made.answers).has(fault)
+  }
+}
+
 // The notes as they would be with this answer.
 pub fn Notes.after(self, answer: Answer) -> Notes {
   claim every other: Answer {
@@ -80,6 +133,17 @@ pub fn Notes.after(self, answer: Answer) -> Notes {
   var changed = self
   changed.record(answer)
   changed
+}
+
+// The notes as they would be with no answer on this subject.
+pub fn Notes.without(self, subject: Subject) -> Notes {
+  claim every other: Answer {
+    result.answers.has(other) == (@answers.has(other) and other.subject() != subject)
+  }
+
+  var rest = self
+  rest.withdraw(subject)
+  rest
 }
 
 test "a second answer to a question replaces the first" {
