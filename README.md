@@ -45,32 +45,46 @@ When you've looked at a part and found nothing, press **Looked, it's clean**. It
 
 ## The rules, and what's proved
 
-A suspect is one fault on one part, and a crossing-off counts as an answer, about a part and to no question. These are proved in site/src/rules, for any answers and any settings, and for any faults unless they say "on this machine".
+A suspect is one fault on one part, and a crossing-off counts as an answer. These rules are proved in site/src/rules, for any answers and any settings. That the page gives them the right figures, and shows and words their results rightly, is only tested.
 
-- **A part's range is its size as set, with its own section's stretch, rounded outward.** With standard settings it's just the size.
-- **On this machine, a real stretch within the settings never loses the part at fault.** That holds for any stretch between the least and the most, not only whole tenths, if the size is as set and the tape is within its tolerance.
-- **A part stays in just as long as one of its faults fits every answer.** So true answers never rule out the part at fault, provided that the fault is one that the key knows. A true answer is a sign that the fault lists, a reading within its tolerance of a repeating part's range, any reading between scattered marks, or the crossing-off of another part.
-- **Crossing off a part rules out all of its faults, and no others.** It stays crossed off whatever else is answered or withdrawn.
-- **Withdrawing a crossing-off leaves the same suspects as if it had never been made,** whatever else was answered, crossed off or withdrawn in between. That's proved a step at a time: the crossing-off makes just one difference, each other step keeps it so, and withdrawing it leaves none.
+**Which parts stay in**
+
+- **A part stays in just as long as one of its faults fits every answer.** So true answers never rule out the part at fault, if the key knows the fault.
 - **"Can't tell" never eliminates anything,** even when it replaces an earlier answer.
-- **Ranges within the tolerance stay tied.** A measurement keeps every repeating suspect whose range is within its tolerance, however much closer another is. It also keeps those whose marks are scattered, and no others.
-- **While a measurement is typed, the gauge accounts for just the parts that it would keep,** even when it replaces an earlier one. Each either "Fits" or may leave scattered marks. Each distance over or under is right, and is from the range's nearer end. Which other ranges it shows, and their order, are only tested.
-- **On this machine, a part has a reason just when it's ruled out.** The reason is an answer that was really given, with all of the part's faults that had lasted until then, none of which fits it.
-- **The next question is an unanswered one with the best split.** A true answer to it could rule a suspect out, and the key stops just when no such question is left. That the score is the number of suspects ruled out on average is only tested.
-- **A tie hides no question that could break it.** Once the key has stopped, if any answer to a question is true of one suspect and not of another, that question is offered, unless a sign has already been given for it, or narrowing the stretch is offered in place of Spacing. That includes a measurement to the millimeter. Each question that's offered could rule out a suspect, though not always a whole part.
-- **Narrowing the stretch takes Spacing's place just when** the ranges differ, every suspect repeats, and each range holds the measurement with all of its tolerance. No reading that agrees with that measurement could then clear a suspect, whatever its gaps and tolerance. Nothing promises that a narrower stretch will.
-- **"To be surer" offers a question that got "can't tell" just when it could separate the faults that are left.** It also offers those not yet asked, but Spacing only if a fault repeats.
-- **When nothing fits, every smallest recheck is offered, once.** Each set of answers that's offered would let a fault fit if it were withdrawn, and no smaller set would. So if the key knows the fault and just one answer is wrong, that answer is offered. If several are wrong, the sets may miss them. Their order is only tested.
-- **A recheck lets back in just the faults that fit the other answers,** and a hint about miscounted gaps names just the parts that its count would fit. There's a hint just when one gap more, one fewer or twice as many would fit, and is from 1 to 20.
-- **A question has at most one answer, and a part is crossed off at most once.** Changing or withdrawing an answer leaves the others in their order.
-- **The text that's written for the address reads back as the same answers, in order, and the same settings.** It has nothing that needs escaping, and no text makes the reader panic. Putting it in the address and getting it out again are only tested.
-- **The form gives settings to save just when all of its figures are good.** Which figures are good, and what they're read as, are only tested.
+- **A part's range is its size as set, with its own section's stretch, rounded outward.** With standard settings it's just the size.
+- **Parts within the tolerance stay tied.** A measurement keeps every repeating suspect whose range comes within the tolerance of it, however much closer another is. It also keeps those whose marks are scattered, and no others.
+- **A real stretch within the settings never loses the part at fault,** even one that falls between tenths. The size has to be as set, the tape within its tolerance, and the count of gaps and the other answers true.
+- **Crossing off a part rules out all of its faults, and no others.** It stays crossed off whatever else is answered or withdrawn.
+- **Withdrawing a crossing-off leaves the same suspects as if it had never been made,** whatever was answered, crossed off or withdrawn in between.
+- **A part has a reason just when it's ruled out.** The reason is the answer that ruled out the last of its faults.
+- **The gauge foretells which parts a typed measurement would keep:** those that it says fit, and those whose marks may be scattered. Each distance over or under is right, and is from the range's nearer end. Which other parts it shows, and their order, are only tested.
 
-The proofs stop at the edge of site/src/rules. They're about calls that return, so they take it that there's memory enough, and that the score doesn't overflow, which would take hundreds of millions of faults.
+**What's asked**
+
+- **The next question best splits the suspects.** It's proved that this is the unanswered question with the highest score, that it could rule out a suspect, and that the key stops just when no unanswered question could. That the score measures the split is only tested.
+- **A tie offers every question that could break it,** with two exceptions: a question on which you've already picked a choice (Limit 1), and Spacing when "Narrow the stretch" takes its place. Each question that's offered has an answer that would rule out a suspect, though not always a whole part.
+- **"Narrow the stretch" takes Spacing's place just when** every suspect repeats, their ranges differ, and each range holds the measurement with all of its tolerance. No closer measurement that agrees with it could then rule out a suspect. Nothing promises that a narrower stretch will.
+- **"To be surer" offers the questions not yet asked,** but Spacing only if a suspect repeats. It offers one that got "can't tell" just when that could separate the faults that are left.
+
+**When nothing fits**
+
+These rules help only then. A wrong answer or a miscount that happens to fit another fault goes unnoticed, and can name the wrong part.
+
+- **Every smallest recheck is offered, once.** A recheck is a set of answers without which a fault would fit. So if the key knows the fault and just one answer is wrong, that answer is offered. If several are wrong, the rechecks may miss them (Limit 2). Their order is only tested.
+- **A recheck lets back in just the faults that fit the other answers.**
+- **A recheck of the measurement hints at a miscount just when** one gap more, one fewer or twice as many would fit, within 1 to 20 gaps. The hint is about just the parts that its count would fit.
+
+**What's kept**
+
+- **A question has at most one answer, and a part is crossed off at most once.** Changing or withdrawing an answer leaves the others in their order.
+- **The text that's written for a link reads back as the same answers, in order, and the same settings.** It needs no escaping, and no damaged text can crash the reading of it. Putting it in the address and getting it out again are only tested.
+- **The settings form refuses to save just when a figure is bad.** Which figures are bad, and that what's saved is what you typed, are only tested.
+
+The proofs take it that there's memory enough, and that the score doesn't overflow, which would take hundreds of millions of faults.
 
 ## What's only tested
 
-- All that the page draws and says, and its controls. That includes giving each rule the right faults and answers, and showing all of its result.
+- All that the page draws and says, and its controls.
 - With standard settings, every mix of true answers and "can't tell" ends with the culprit among the suspects. That's walked with nine ways of measuring: exact or at either edge of the tolerance, over 1 to 20 gaps, and from ±0 to ±9,999 mm. Scattered marks are measured at two distances.
 - With standard settings, every fault can be singled out, by each of the seven of those that are good to 20 mm a gap.
 - The score agrees with a plain sum of chances, on generated sets of suspects with standard settings. With stretch, one score is worked by hand.
