@@ -155,3 +155,34 @@ test "a double click crosses off only one part" {
   tab.double_click(in_row("Top dryers", "Looked, it’s clean"))
   expect heading(tab) == "It’s probably the bottom dryers"
 }
+
+test "the top dryers are named for a mark underneath, and the bottom dryers for one on top" {
+  (face, named, faded, reason) = each(
+    ("The underside", "top dryers", "bottom_dryers", "Would show on top"),
+    ("The top", "bottom dryers", "top_dryers", "Would show underneath"),
+  )
+  tab = open_tab("/")
+  tab.click("Evenly spaced")
+  tab.type("Distance, mm", "4,712")
+  tab.click("Use this measurement")
+  tab.click(face)
+  expect heading(tab) == "It’s probably the {named}"
+  expect tab.texts(css("#label-{faded}.out span")) == [reason]
+}
+
+test "the top dryer felt marks the top, though its cylinders don't" {
+  expect heading(open_tab("/?answers=repeats.21440-20-1.top")) == "It’s probably the top dryer felt"
+}
+
+test "a scored shell ties with a nicked doctor blade" {
+  tab = open_tab("/?answers=unbroken.streak.top.rough.even.steady")
+  expect tab.texts(css(".checks b, .checks h3"))
+    == ["Granite roll", "A nick in the doctor blade", "Bottom dryers", "A scored shell"]
+  expect tab.is_visible("No other question separates them, so look at each.")
+}
+
+test "dust from the top dryers' doctors shows underneath" {
+  tab = open_tab("/?answers=scattered.streak.underside.rough")
+  expect heading(tab) == "It’s probably the top dryers"
+  expect tab.texts(css(".checks h3")) == ["Dust falling from a doctor"]
+}
