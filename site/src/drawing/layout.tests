@@ -1,3 +1,6 @@
+import ../rules/faults { known_faults }
+import ../rules/questions { Sign }
+
 test "each roll and loop is drawn to scale, within half a percent" {
   part = each(Part.all)
   if part.turn_mm is some(turn_mm) {
@@ -33,4 +36,21 @@ test "a leader line starts at its own label" {
     expect start.y == edge
       and ((start.x - left) / (right - left) * F64(parts.size)).floor() == F64(place)
   }
+}
+
+// The face that the drawing turns toward a roll or a loop. Where the two meet, the sheet runs
+// level, and the part lies just above or just below it.
+fn face_toward(part: Part) -> Sign {
+  (own, sheet) = ((rolls(part) + route(part))[0].rim(0.0), touch_point(part))
+  expect 0.0 < own.distance_to(sheet) < 3.0 * layer
+  if own.y < sheet.y { :top } else { :underside }
+}
+
+test "no roll, felt or wire is said to mark only the face that's turned away from it" {
+  turning = known_faults.filter(fault => fault.part != :headbox)
+  wrong = turning.filter(fault => {
+    fault.signs_for(:face).any(face => face != :both and face != face_toward(fault.part))
+  })
+
+  expect wrong.map(fault => "{fault.part.label}: {fault.title}") == []
 }
