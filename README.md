@@ -42,6 +42,7 @@ When you've looked at a part and found nothing, press **Looked, it's clean**. It
 2. **"Nothing fits" offers only the smallest rechecks.** On the standard machine, with every question answered and two signs wrong, it names neither of them in about a quarter of the cases where nothing fits.
 3. **The key splits faults, and not parts,** so that it can say what to look for. It may go on asking when one part is left, and a tie can offer a question that clears a fault but no whole part, though that's rare.
 4. **"Narrow the stretch" is offered even where the ranges differ only by rounding.** So a very exact reading can get it when the least stretch already equals the most, and there's nothing to narrow.
+5. **A scored shell on the bottom dryers looks just like the granite roll's nicked doctor blade.** Each leaves an unbroken rough streak on top, so the two stay tied until you cross one off.
 
 ## The rules, and what's proved
 
@@ -86,7 +87,7 @@ The proofs take it that there's memory enough, and that the score doesn't overfl
 
 - All that the page draws and says, and its controls.
 - With standard settings, every mix of true answers and "can't tell" ends with the culprit among the suspects. That's walked with nine ways of measuring: exact or at either edge of the tolerance, over 1 to 20 gaps, and from ±0 to ±9,999 mm. Scattered marks are measured at two distances.
-- With standard settings, every fault can be singled out, by each of the seven of those that are good to 20 mm a gap.
+- With standard settings, every fault but the pair in Limit 5 can be singled out, by each of the seven of those that are good to 20 mm a gap.
 - The score agrees with a plain sum of chances, on generated sets of suspects with standard settings. With stretch, one score is worked by hand.
 - Every diameter that's allowed makes the nearest millimeter.
 - Settings are remembered, outlast practice and Start over, and are kept apart from a link's and another tab's. An unreadable one is noticed.
@@ -95,6 +96,7 @@ The proofs take it that there's memory enough, and that the score doesn't overfl
 - Crossed-off parts outlast a save of the settings and a spell of practice, aren't remembered, and don't advance the question's number.
 - The Rhythm advice gives the longest felt.
 - Your answers outlast a spell of practice, and a typed measurement outlasts a detour or a reload.
+- No roll, felt or wire is said to mark only the face that's turned away from it in the drawing. So the top dryers mark the underside, and the bottom dryers the top.
 - The drawing's scale, and that each practice strip can be solved.
 
 The limits of a distance, a tolerance, a count of gaps, a size and a stretch are checked at run time, as they're typed or read from a link.

@@ -188,17 +188,19 @@ test "any mix of true answers and doubts ends with the culprit, and with nothing
   trace_to_the_end(each(known_faults), careful_tapes + rough_tapes, Notes())
 }
 
-// Whether some run of true answers to the key's questions ends with this fault alone.
-fn can_single_out(culprit: Fault, tape: Tape, notes: Notes) -> Bool {
+// Whether some run of true answers to the key's questions ends with just the faults in `goal`.
+fn can_end_with(goal: [Fault], culprit: Fault, tape: Tape, notes: Notes) -> Bool {
   suspects = remaining(known_faults, notes.answers)
-  question = next_question(suspects, notes) else return suspects == [culprit]
+  question = next_question(suspects, notes) else return suspects == goal
   answers = answers_about(culprit, question, tape)
-  answers.any(answer => can_single_out(culprit, tape, notes.after(answer)))
+  answers.any(answer => can_end_with(goal, culprit, tape, notes.after(answer)))
 }
 
-test "every fault can be singled out, even by a reading at the edge of its tolerance" {
+test "every fault but one pair can be singled out, even by a reading at the edge of its tolerance" {
   tape = each(careful_tapes)
-  expect known_faults.filter(fault => not can_single_out(fault, tape, Notes())) == []
+  alike = known_faults.filter(fault => not can_end_with([fault], fault, tape, Notes()))
+  expect alike.map(fault => fault.title) == ["A nick in the doctor blade", "A scored shell"]
+  expect alike.all(fault => can_end_with(alike, fault, tape, Notes()))
 }
 
 test "a reading just past its tolerance loses the culprit, and is offered if nothing then fits" {

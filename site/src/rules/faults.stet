@@ -206,13 +206,13 @@ const catalog: List<Fault> = [
   Fault {
     part: :top_dryers,
     title: "A baked-on deposit",
-    signs: [:repeats, :dent, :top, :rough, :even, :steady],
+    signs: [:repeats, :dent, :underside, :rough, :even, :steady],
     check: "Strobe each top cylinder for a brown patch, starting at the wet end.",
   },
   Fault {
     part: :top_dryers,
     title: "Dust falling from a doctor",
-    signs: [:scattered, :streak, :top, :rough, :even, :wanders],
+    signs: [:scattered, :streak, :underside, :rough, :even, :wanders],
     check: "Look for fuzz piling up on the top doctors and dropping off in clumps.",
   },
   Fault {
@@ -230,13 +230,13 @@ const catalog: List<Fault> = [
   Fault {
     part: :bottom_dryers,
     title: "A baked-on deposit",
-    signs: [:repeats, :dent, :underside, :rough, :even, :steady],
+    signs: [:repeats, :dent, :top, :rough, :even, :steady],
     check: "Strobe each bottom cylinder for a brown patch, starting at the wet end.",
   },
   Fault {
     part: :bottom_dryers,
     title: "A scored shell",
-    signs: [:unbroken, :streak, :underside, :rough, :even, :steady],
+    signs: [:unbroken, :streak, :top, :rough, :even, :steady],
     check: "Look for a bright ring round a cylinder, where grit has lodged under its doctor.",
   },
   Fault {

@@ -51,7 +51,7 @@ test "the last suspect prints marks at its own spacing, from where it touches th
 }
 
 test "a suspect's trail has the rhythm that it's suspected of" {
-  tab = open_tab("/?answers=unbroken.rough.top")
+  tab = open_tab("/?answers=unbroken.rough.top.clean-bottom_dryers")
   expect tab.count(css(".trail.unbroken")) == 1 and tab.count(css(".flaw")) == 0
 }
 

@@ -94,20 +94,20 @@ test "rechecks and miscounts follow the ranges" {
 }
 
 test "a crossing-off that leaves nothing is offered for a recheck" {
-  tab = open_tab("/?answers=repeats.4712-20-1.top.clean-top_dryers")
+  tab = open_tab("/?answers=repeats.4712-20-1.underside.clean-top_dryers")
   expect tab.texts(css(".checks h3")) == [
     "Top dryers: Looked clean",
-    "Face: The top",
+    "Face: The underside",
     "Spacing: 4,712 ± 20 mm",
     "Rhythm: Evenly spaced",
   ]
 
-  // Eight parts repeat on top and five scatter there, and the top dryers are among both.
+  // Eleven parts repeat underneath and three scatter there, and the top dryers are among both.
   expect tab.texts(css(".revived")) == [
     "Without this answer, the top dryers would fit.",
     "Without this answer, the bottom dryers would fit.",
-    "Without this answer, 7 parts would fit.",
-    "Without this answer, 4 parts would fit.",
+    "Without this answer, 10 parts would fit.",
+    "Without this answer, the bottom felt and the smooth roll would fit.",
   ]
   expect tab.count(css(".gauge")) == 1 and tab.count(css(".gauge .fits")) == 0
   tab.click("Suspect the top dryers again")

@@ -74,23 +74,24 @@ fn expected(fault: Fault, question: Question) -> Text {
 }
 
 table job(part: Part) -> Str {
-  :headbox                      => "It spreads the stock, which is 99 percent water, through a slot called the slice."
-  :breast_roll                  => "It turns the wire up to meet the jet from the headbox."
-  :wire                         => "It’s an endless mesh. Water drains through it, and the fibers left on top are the sheet."
-  :dandy_roll                   => "It’s a light mesh drum that rides on the wet sheet and evens out the fibers."
-  :couch_roll                   => "It sucks water out through the wire, just before the sheet is lifted off."
-  :bottom_felt                  => "It carries the sheet through the first press, and soaks up water from below."
-  :granite_roll                 => "It’s the bare top roll of the first press. A blade called a doctor keeps it clean."
-  :suction_roll                 => "It backs the bottom felt, and draws water out through its drilled shell."
-  :top_felt                     => "It meets the sheet at the second press, and soaks up water from above."
-  :grooved_roll                 => "It backs the top felt. Its grooves give the water somewhere to go."
-  :smooth_roll                  => "It’s the bare bottom roll of the second press, and irons out the wire’s pattern."
-  :top_dryer_felt               => "It holds the sheet against the three top cylinders."
-  :bottom_dryer_felt            => "It holds the sheet against the three bottom cylinders."
-  :top_dryers or :bottom_dryers => "These three steam-heated cylinders boil off water that the presses couldn’t squeeze out."
-  :top_size_roll                => "It lays a film of starch on the top face."
-  :bottom_size_roll             => "It lays a film of starch on the underside."
-  :calender_roll                => "It’s a hot steel roll that polishes the dry sheet against the king roll."
-  :king_roll                    => "It’s the heavy bottom roll of the calender, and drives the one above."
-  :reel_drum                    => "It presses on the growing reel, and winds the finished paper onto it."
+  :headbox           => "It spreads the stock, which is 99 percent water, through a slot called the slice."
+  :breast_roll       => "It turns the wire up to meet the jet from the headbox."
+  :wire              => "It’s an endless mesh. Water drains through it, and the fibers left on top are the sheet."
+  :dandy_roll        => "It’s a light mesh drum that rides on the wet sheet and evens out the fibers."
+  :couch_roll        => "It sucks water out through the wire, just before the sheet is lifted off."
+  :bottom_felt       => "It carries the sheet through the first press, and soaks up water from below."
+  :granite_roll      => "It’s the bare top roll of the first press. A blade called a doctor keeps it clean."
+  :suction_roll      => "It backs the bottom felt, and draws water out through its drilled shell."
+  :top_felt          => "It meets the sheet at the second press, and soaks up water from above."
+  :grooved_roll      => "It backs the top felt. Its grooves give the water somewhere to go."
+  :smooth_roll       => "It’s the bare bottom roll of the second press, and irons out the wire’s pattern."
+  :top_dryer_felt    => "It holds the sheet against the three top cylinders."
+  :bottom_dryer_felt => "It holds the sheet against the three bottom cylinders."
+  :top_dryers        => "These three steam-heated cylinders boil off water that the presses couldn’t squeeze out. The sheet runs over them, so they touch its underside."
+  :bottom_dryers     => "These three steam-heated cylinders boil off water that the presses couldn’t squeeze out. The sheet runs under them, so they touch its top face."
+  :top_size_roll     => "It lays a film of starch on the top face."
+  :bottom_size_roll  => "It lays a film of starch on the underside."
+  :calender_roll     => "It’s a hot steel roll that polishes the dry sheet against the king roll."
+  :king_roll         => "It’s the heavy bottom roll of the calender, and drives the one above."
+  :reel_drum         => "It presses on the growing reel, and winds the finished paper onto it."
 }

@@ -16,6 +16,17 @@ test "a part's card says which of its faults still fit, and what's against the o
   expect tab.count(css("dialog")) == 0
 }
 
+test "a row of dryers' card says which face it touches" {
+  (part, touched, face) = each(
+    ("top_dryers", "they touch its underside", "the underside"),
+    ("bottom_dryers", "they touch its top face", "the top"),
+  )
+  tab = open_tab("/")
+  tab.click(css("#label-{part}"))
+  expect tab.has_text(css("dialog .advice"), touched)
+  expect tab.texts(css("dialog dl > :nth-child(4) dd")) == [face, face]
+}
+
 test "looking at a part doesn't lose a half-typed measurement" {
   tab = open_tab("/?answers=repeats")
   tab.type("Distance, mm", "28")

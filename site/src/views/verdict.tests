@@ -22,7 +22,7 @@ test "a dark mark every 2,830 mm is traced to the dandy roll" {
 }
 
 test "a mark that doesn't repeat isn't offered a measurement to confirm it" {
-  tab = open_tab("/?answers=unbroken.rough.top")
+  tab = open_tab("/?answers=unbroken.rough.top.clean-bottom_dryers")
   expect heading(tab) == "It’s probably the granite roll"
   expect tab.texts(css(".more button")) == ["Shape", "Backlight", "Position"]
 }
@@ -33,7 +33,7 @@ test "a tie names the doubtful answer that would break it, and no other" {
   expect tab.texts(css(".checks b")) == ["Top dryers", "Bottom dryers"]
   expect tab.texts(css(".more button")) == ["Face"]
   tab.click("Face")
-  tab.click("The top")
+  tab.click("The underside")
   expect heading(tab) == "It’s probably the top dryers"
 }
 
