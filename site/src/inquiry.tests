@@ -1,8 +1,11 @@
 // link.stet proves that its text reads back. These tests cover the rest of an answer's way, from
 // the control that's pressed, through the address, to the list of answers.
-import test_tabs { css, open_tab }
+import test_tabs { BrowserTab, css, open_tab }
 import ./rules/questions { Sign }
-import ./views/helpers { cross_off, heading, save_entries, save_stretched, stretched }
+import ./views/helpers {
+  cross_off, heading, save_entries, save_stretched, says_saved_are_unused, stretched,
+  suspects_shown, use_saved, warns_of_replacing,
+}
 
 with test_tabs
 
@@ -97,6 +100,81 @@ test "a standard link stays standard when its answers go, whatever is remembered
   tab.reload()
   expect not tab.is_visible("Not standard") and tab.count(css(".damaged")) == 0
   expect open_tab("/").address() == "/?{stretched}"
+}
+
+fn open_with_reground_roll() -> BrowserTab {
+  tab = open_tab("/")
+  save_entries(tab, [("Smooth roll size, mm", "2796")])
+  tab
+}
+
+test "after someone else's link, the page says that the saved settings aren't in use" {
+  tab = open_with_reground_roll()
+  expect not says_saved_are_unused(tab)
+  tab.visit("/")
+  expect not says_saved_are_unused(tab)
+
+  tab.visit("/?answers=repeats.2830-20-1")
+  expect suspects_shown(tab) == ["Dandy roll", "Grooved roll", "Smooth roll"]
+  expect says_saved_are_unused(tab)
+  tab.click("Start over")
+  tab.click("Evenly spaced")
+  tab.type("Distance, mm", "2,796")
+  tab.click("Use this measurement")
+  expect suspects_shown(tab) == ["Grooved roll"] and says_saved_are_unused(tab)
+
+  tab.click(use_saved)
+  expect suspects_shown(tab) == ["Grooved roll", "Smooth roll"] and not says_saved_are_unused(tab)
+  expect tab.is_focused(css("#stage"))
+  tab.back()
+  expect suspects_shown(tab) == ["Grooved roll"] and says_saved_are_unused(tab)
+}
+
+test "the form warns that saving on a link would replace the saved settings" {
+  tab = open_with_reground_roll()
+  tab.visit(each("/?utm_source=x", "/?answers=repeats"))
+  expect says_saved_are_unused(tab)
+  tab.click("Machine settings")
+  expect warns_of_replacing(tab)
+  tab.click("Cancel")
+  expect open_tab("/").address() == "/?settings=smooth_roll-2796"
+}
+
+test "once the saved settings are back in use, a save adds to them" {
+  tab = open_with_reground_roll()
+  tab.visit("/?answers=repeats")
+  tab.click(use_saved)
+  tab.click("Machine settings")
+  expect not warns_of_replacing(tab)
+  tab.type("Drying most stretch, %", "0.5")
+  tab.click("Save")
+  expect open_tab("/").address() == "/?settings=smooth_roll-2796.drying-0_5"
+}
+
+test "using the saved settings keeps the answers, crossings-off, open question and typed figures" {
+  tab = open_with_reground_roll()
+  tab.visit("/?answers=repeats.clean-wire.9500-20-1&ask=spacing&settings=wire-14000")
+  tab.type("Distance, mm", "2796")
+  tab.click(use_saved)
+  expect tab.address()
+    == "/?answers=repeats.clean-wire.9500-20-1&typed=2796-20-1&ask=spacing&settings=smooth_roll-2796"
+  expect tab.texts(css(".gauge .fits b")) == ["Smooth roll", "Grooved roll"]
+}
+
+test "there's no notice or warning if nothing is saved, or only the standard settings" {
+  if each(false, true) { save_entries(open_tab("/"), []) }
+  tab = open_tab("/?settings=wire-14000")
+  tab.click("Machine settings")
+  expect not says_saved_are_unused(tab) and not warns_of_replacing(tab)
+}
+
+test "practice has only the warning, which goes by the settings that are waiting" {
+  (waiting, is_warned) = each(("standard", true), ("smooth_roll-2796", false))
+  tab = open_with_reground_roll()
+  tab.visit("/?strip=1&settings={waiting}")
+  expect not says_saved_are_unused(tab) and not tab.is_visible(use_saved)
+  tab.click("Machine settings")
+  expect warns_of_replacing(tab) == is_warned
 }
 
 test "two tabs keep their own settings, and the later save is remembered" {

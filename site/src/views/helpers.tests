@@ -32,3 +32,13 @@ pub fn save_stretched(tab: BrowserTab) {
     ("Drying most stretch, %", "0.5"),
   ])
 }
+
+pub const use_saved = "Use my saved settings"
+
+pub fn says_saved_are_unused(tab: BrowserTab) -> Bool {
+  tab.has_text(css("main"), "Your saved settings aren’t in use.")
+}
+
+pub fn warns_of_replacing(tab: BrowserTab) -> Bool {
+  tab.has_text(css("dialog"), "Saving replaces your saved settings")
+}
