@@ -177,6 +177,69 @@ test "practice has only the warning, which goes by the settings that are waiting
   expect warns_of_replacing(tab) == is_warned
 }
 
+// Some settings as they're typed and as they're linked. Each differs from another in just one
+// figure.
+table Setup | size: Str | stretch: Str | linked: Str {
+  usual     | "2843"    | "0.0"        | "standard"
+  reground  | "2796"    | "0.0"        | "smooth_roll-2796"
+  stretchy  | "2843"    | "0.5"        | "drying-0_5"
+  both      | "2796"    | "0.5"        | "drying-0_5.wire-14360.smooth_roll-2796"
+}
+
+fn Setup.entries(self) -> List<(Str, Str)> {
+  [("Smooth roll size, mm", @size), ("Drying most stretch, %", @stretch)]
+}
+
+type Errand =
+  | link(Setup)
+  | bare
+  | save(Setup)
+  | save_elsewhere(Setup)
+  | start_over
+  | practice
+  | restore
+  | reload
+
+type Errands = List<(Errand, Bool)> where it.size <= 5
+
+test "however he gets there, he's told just when his saved settings aren't the ones in use" (
+  first: Setup,
+  errands: Errands,
+) {
+  set_time_limit(120s)
+  (tab, other_tab) = (open_tab("/"), open_tab("/"))
+  var saved = first
+  save_entries(tab, saved.entries())
+  for (errand, goes_back) in errands {
+    before = tab.address()
+    match errand {
+      :link(setup) => tab.visit("/?answers=repeats&settings={setup.linked}")
+      :bare => tab.visit("/")
+      :save(setup) | :save_elsewhere(setup) => {
+        save_entries(if errand is :save(_) { tab } else { other_tab }, setup.entries())
+        saved = setup
+      }
+      :start_over => if tab.is_enabled("Start over") { tab.click("Start over") }
+      :practice => tab.press_in(css(".tools button:first-child"), "enter")
+      :restore => if tab.is_visible(use_saved) { tab.press_in(use_saved, "enter") }
+      :reload => tab.reload()
+    }
+
+    if goes_back and tab.address() != before { tab.back() }
+
+    is_real = tab.count(css(".practice")) == 0
+    is_told = says_saved_are_unused(tab)
+    tab.click("Machine settings")
+    differs = saved != :usual and saved.entries().any(((field, entry)) => tab.value(field) != entry)
+    expect is_told == (differs and is_real) and warns_of_replacing(tab) == differs
+    if is_real and saved != :usual and not is_told {
+      expect tab.texts(css("#label-smooth_roll span")) == ["{saved.size.with_commas()} mm round"]
+    }
+
+    tab.click("Cancel")
+  }
+}
+
 test "two tabs keep their own settings, and the later save is remembered" {
   (first, second) = (open_tab("/"), open_tab("/"))
   second.click("Machine settings")
