@@ -33,6 +33,7 @@ When you've looked at a part and found nothing, press **Looked, it's clean**. It
 - **The Rhythm advice** gives the longest felt's size as set, without stretch. The wire isn't a felt.
 - **A better tape can't break a tie** when every suspect repeats and the measurement, with all of its tolerance, lies inside every range. Where such a tie would offer Spacing, it offers to narrow the stretch instead.
 - **Settings travel in the address,** and outlast Start over. The browser remembers those that you last saved, and the bare address opens with them. Any other link is judged by its own settings, standard if it has none, and doesn't change what's remembered. Nor does Back, which undoes a save in that tab alone.
+- **When the settings in use aren't your saved ones,** the page says so above the question or the result. **Use my saved settings** keeps your answers, crossings-off and typed measurement, and judges them afresh, and Back undoes it. While they differ, Machine settings warns that saving replaces your saved ones. None of this shows if your saved settings are standard. During practice only the warning shows, and it goes by the settings that are waiting.
 - **An unreadable setting in a link** is taken as standard, and the page says so until your next step rewrites the address.
 - **Practice strips** use the standard machine, and your settings come back afterwards, with any that you saved meanwhile.
 
@@ -79,6 +80,7 @@ These rules help only then. A wrong answer or a miscount that happens to fit ano
 
 - **A question has at most one answer, and a part is crossed off at most once.** Changing or withdrawing an answer leaves the others in their order.
 - **The text that's written for a link reads back as the same answers, in order, and the same settings.** It needs no escaping, and no damaged text can crash the reading of it. Putting it in the address and getting it out again are only tested.
+- **Settings pass for your saved ones only if they give every part the same range,** unless your saved ones are standard. That the page speaks up when they don't pass, and is quiet when they're the same, is only tested.
 - **The settings form refuses to save just when a figure is bad.** Which figures are bad, and that what's saved is what you typed, are only tested.
 
 The proofs take it that there's memory enough, and that the score doesn't overflow, which would take hundreds of millions of faults.
@@ -91,6 +93,7 @@ The proofs take it that there's memory enough, and that the score doesn't overfl
 - The score agrees with a plain sum of chances, on generated sets of suspects with standard settings. With stretch, one score is worked by hand.
 - Every diameter that's allowed makes the nearest millimeter.
 - Settings are remembered, outlast practice and Start over, and are kept apart from a link's and another tab's. An unreadable one is noticed.
+- The notice and the warning about saved settings show just when they should, on shuffled runs of links, saves in two tabs, practice, reloads and Back.
 - Each label stands in its section, and a phone's first screen shows a whole choice.
 - Every sign, every "can't tell", and the smallest and largest readings come back from the address.
 - Crossed-off parts outlast a save of the settings and a spell of practice, aren't remembered, and don't advance the question's number.

@@ -44,6 +44,19 @@ h1, h2, h3 { margin: 0; font-family: var(--serif); font-weight: 700; line-height
 
 .damaged { margin-top: 0.5rem; padding-left: 0.5rem; border-left: 3px solid; font-size: 0.85rem; line-height: 1.25 }
 
+.notice {
+  display: flex;
+  align-items: center;
+  gap: 0.75rem;
+  margin-bottom: 0.5rem;
+  padding-left: 0.5rem;
+  border-left: 3px solid;
+  font-size: 0.85rem;
+  font-weight: 700;
+  line-height: 1.25;
+}
+.notice button { flex: none }
+
 .desk {
   display: flex;
   flex-wrap: wrap;

@@ -35,6 +35,9 @@ view Page() {
     <div class="desk">
       if inquiry.sample_number is some(number) { <Practice number={number} key={number}/> }
       <section id="stage" tabindex="-1">
+        if inquiry.sets_aside_remembered and inquiry.sample_number is none {
+          <SavedSettingsNotice/>
+        }
         if inquiry.open_question is some(question) {
           <Asking question={question} key={(question, inquiry.sample_number)}/>
         } else if inquiry.suspects.is_empty() {
@@ -48,6 +51,17 @@ view Page() {
     <SmallPrint/>
     if settings_form.is_open { <SettingsForm/> }
   </main>
+}
+
+// It stands on the stage, since each step scrolls there, and the top of the page may be out of
+// sight.
+view SavedSettingsNotice() {
+  <div class="notice">
+    <p role="alert">"Your saved settings aren’t in use."</p>
+    <button class="small" on.click={inquiry.use_remembered_settings()}>
+      "Use my saved settings"
+    </button>
+  </div>
 }
 
 view SmallPrint() {

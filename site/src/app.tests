@@ -2,6 +2,7 @@ import test_tabs { BrowserTab, css, open_tab, wait }
 import ./rules/faults { faults_of }
 import ./rules/machine { Part, Section }
 import ./rules/settings { standard }
+import ./views/helpers { save_stretched }
 
 with test_tabs
 
@@ -50,8 +51,23 @@ test "a phone's first screen shows a whole choice" {
   }
 }
 
+test "on a phone, the notice about saved settings leaves room for a choice, and stays in sight" {
+  save_stretched(open_tab("/"))
+  tab = open_tab("/?utm_source=x")
+  tab.resize(390, 844)
+  choice = tab.bounding_box("Evenly spaced")
+  expect choice.y + choice.height <= 844.0
+
+  tab.visit("/?answers=repeats.2796-20-1.top")
+  tab.click("Take one back")
+  wait(1s)
+  (miniature, notice) = (tab.bounding_box(css(".overview")), tab.bounding_box(css(".notice")))
+  expect miniature.y + miniature.height <= notice.y and notice.y + notice.height <= 844.0
+}
+
 test "the settings fit a phone, with Save in sight" {
-  tab = open_tab("/")
+  if each(false, true) { save_stretched(open_tab("/")) }
+  tab = open_tab("/?settings=standard")
   tab.resize(340, 700)
   tab.click("Machine settings")
   wait(1s)

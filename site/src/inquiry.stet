@@ -30,6 +30,9 @@ pub live machine: Settings = if @sample_number is none { @linked.settings } else
 live last_saved = storage.slot<Text>("settings", "")
 live remembered = settings_link.read(@last_saved.value).settings
 
+// During practice, this goes by the settings that are waiting.
+pub live sets_aside_remembered = @linked.settings.sets_aside(@remembered)
+
 // The bare address takes them on as it opens. From then on only the address counts, so a save in
 // another tab doesn't change this one's case.
 task open_with_remembered_settings {
@@ -106,6 +109,12 @@ pub fn stop_practicing() { move(@set_aside, @typed, none, none) }
 
 pub fn save_settings(chosen: Settings) {
   @last_saved.set(settings_link.write(chosen))
+  judge_by(chosen)
+}
+
+pub fn use_remembered_settings() { judge_by(@remembered) }
+
+fn judge_by(chosen: Settings) {
   router.step(address_for(@notes, @typed, @picked_question, @sample_number, chosen))
   turn_to("stage")
 }

@@ -1,5 +1,6 @@
 // link.stet proves that its text reads back. These tests cover the rest of an answer's way, from
 // the control that's pressed, through the address, to the list of answers.
+import random
 import test_tabs { BrowserTab, css, open_tab }
 import ./rules/questions { Sign }
 import ./views/helpers {
@@ -111,8 +112,7 @@ fn open_with_reground_roll() -> BrowserTab {
 test "after someone else's link, the page says that the saved settings aren't in use" {
   tab = open_with_reground_roll()
   expect not says_saved_are_unused(tab)
-  tab.visit("/")
-  expect not says_saved_are_unused(tab)
+  always(() => not says_saved_are_unused(tab), () => tab.visit("/"))
 
   tab.visit("/?answers=repeats.2830-20-1")
   expect suspects_shown(tab) == ["Dandy roll", "Grooved roll", "Smooth roll"]
@@ -200,17 +200,20 @@ type Errand =
   | restore
   | reload
 
-type Errands = List<(Errand, Bool)> where it.size <= 5
+// Every errand twice, in an order that the seed picks. One of the two is undone by Back.
+fn shuffled_errands(seed: Int) -> List<(Errand, Bool)> {
+  all = Setup.all.flat_map(it => [Errand.link(it), :save(it), :save_elsewhere(it)])
+    + [Errand.bare, :start_over, :practice, :restore, :reload]
+  var errands = all.flat_map(errand => [(errand, false), (errand, true)]), rng = random.new(seed)
+  rng.shuffle(edit errands)
+  errands
+}
 
-test "however he gets there, he's told just when his saved settings aren't the ones in use" (
-  first: Setup,
-  errands: Errands,
-) {
-  set_time_limit(120s)
+test "however he gets there, he's told just when his saved settings aren't the ones in use" {
+  set_time_limit(3m)
   (tab, other_tab) = (open_tab("/"), open_tab("/"))
-  var saved = first
-  save_entries(tab, saved.entries())
-  for (errand, goes_back) in errands {
+  var saved = Setup.usual
+  for (errand, goes_back) in shuffled_errands(each(0..4)) {
     before = tab.address()
     match errand {
       :link(setup) => tab.visit("/?answers=repeats&settings={setup.linked}")
@@ -225,7 +228,9 @@ test "however he gets there, he's told just when his saved settings aren't the o
       :reload => tab.reload()
     }
 
-    if goes_back and tab.address() != before { tab.back() }
+    // Loading the bare address can rewrite it, which is no step.
+    is_step = tab.address() != before and errand is not :bare | :reload
+    if goes_back and is_step { tab.back() }
 
     is_real = tab.count(css(".practice")) == 0
     is_told = says_saved_are_unused(tab)
@@ -245,6 +250,7 @@ test "two tabs keep their own settings, and the later save is remembered" {
   second.click("Machine settings")
   save_stretched(first)
   expect first.is_visible("Not standard") and second.address() == "/"
+  expect says_saved_are_unused(second) and warns_of_replacing(second)
   second.type("Wire size, mm", "14000")
   second.click("Save")
   expect first.address() == "/?{stretched}" and open_tab("/").address() == "/?settings=wire-14000"

@@ -129,6 +129,16 @@ fn Settings.stretch_changes(self) -> List<Setting> {
 
 pub fn Settings.is_standard(self) -> Bool { @changes().is_empty() }
 
+// Whether using these settings would set aside saved ones that aren't standard.
+pub fn Settings.sets_aside(self, saved: Settings) -> Bool {
+  // If it says no, then every part is judged just as the saved settings would judge it.
+  claim result or saved.is_standard() or every part: Part { @range(part) == saved.range(part) }
+
+  not saved.is_standard()
+    and (Part.all.any(part => @size_mm(part) != saved.size_mm(part))
+      or Section.all.any(section => @stretch(section) != saved.stretch(section)))
+}
+
 // On the standard machine, a part's range is just its size.
 pub proof fn standard_ranges_are_sizes(part: Part) {
   claim match standard.range(part) {

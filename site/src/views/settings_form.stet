@@ -60,6 +60,11 @@ pub view SettingsForm() {
           <SizeRow entry={edit @entries.sizes[at]} is_checked={@was_refused}/>
         }
       </div>
+      if inquiry.sets_aside_remembered {
+        <p class="replacing" role="alert">
+          "Saving replaces your saved settings, which aren’t in use here."
+        </p>
+      }
       <footer>
         <button type="button" class="ghost" on.click={@entries = Draft.of(standard)}>
           "All to standard"
