@@ -1,5 +1,5 @@
-import test_tabs { css, open_tab }
-import ./helpers { heading, stretched, suspects_shown }
+import test_tabs { BrowserTab, css, open_tab }
+import ./helpers { cross_off, heading, stretched, suspects_shown }
 
 with test_tabs
 
@@ -145,6 +145,54 @@ test "a typed measurement isn't kept once it's been given up" {
   tab.click(button)
   tab.click(css(".answers li:nth-child(2) .entry"))
   expect tab.value("Distance, mm") == left
+}
+
+fn figures(tab: BrowserTab) -> List<Text> {
+  ["Distance, mm", "Give or take, mm", "Gaps spanned"].map(field => tab.value(field))
+}
+
+fn open_spacing(tab: BrowserTab) {
+  tab.press_in(css(".answers li:nth-child(2) .entry"), "enter")
+}
+
+// Checks that the form shows this distance now, after a detour to Rhythm, and after a reload.
+fn expect_lasting(tab: BrowserTab, distance: Str) {
+  expect figures(tab) == [distance, "20", "1"]
+  tab.click("Rhythm: Evenly spaced")
+  tab.press_in("Leave it as it is", "enter")
+  expect figures(tab) == [distance, "20", "1"]
+  tab.reload()
+  expect figures(tab) == [distance, "20", "1"]
+}
+
+test "Back brings back the figures that were typed before, at once" {
+  earlier = each("2380", "")
+  tab = open_tab("/")
+  tab.click("Evenly spaced")
+  tab.type("Distance, mm", earlier)
+  cross_off(tab, :wire)
+  tab.type("Distance, mm", "2830")
+  tab.back()
+  expect_lasting(tab, earlier)
+}
+
+test "taking back the spacing's answer gives up what was typed for it, at once" {
+  tab = open_tab("/")
+  tab.click("Evenly spaced")
+  tab.press_in("Can’t tell", "enter")
+  open_spacing(tab)
+  tab.type("Distance, mm", "2830")
+  tab.click("Take one back")
+  expect_lasting(tab, "")
+}
+
+test "leaving the spacing as it is keeps what was typed, if the key is asking for it anyway" {
+  tab = open_tab("/")
+  tab.click("Evenly spaced")
+  tab.type("Distance, mm", "2830")
+  open_spacing(tab)
+  tab.click("Leave it as it is")
+  expect_lasting(tab, "2830")
 }
 
 test "figures typed for a practice strip aren't left in the real strip's form" {
