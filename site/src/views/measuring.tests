@@ -1,5 +1,5 @@
 import test_tabs { BrowserTab, css, open_tab }
-import ./helpers { cross_off, heading, stretched, suspects_shown }
+import ./helpers { cross_off, heading, save_entries, use_saved, stretched, suspects_shown }
 
 with test_tabs
 
@@ -193,6 +193,58 @@ test "leaving the spacing as it is keeps what was typed, if the key is asking fo
   open_spacing(tab)
   tab.click("Leave it as it is")
   expect_lasting(tab, "2830")
+}
+
+fn is_measuring(tab: BrowserTab) -> Bool { tab.count(css(".measuring")) == 1 }
+
+// A reload and a detour both build the form anew from the address, as a new tab does.
+fn expect_address_to_match(tab: BrowserTab) {
+  if not is_measuring(tab) { return }
+  fresh = open_tab(tab.address())
+  expect figures(tab) == figures(fresh) and tab.texts(css(".gauge")) == fresh.texts(css(".gauge"))
+  fresh.close()
+}
+
+test "after any step, or Back or Forward over it, the form shows just the figures that are kept" {
+  save_entries(open_tab("/"), [("Wire size, mm", "14000")])
+  tab = open_tab(
+    each(
+      "/?answers=repeats.clean-wire",
+      "/?answers=clean-wire.repeats&ask=spacing",
+      "/?answers=clean-wire.repeats.unsure-spacing&ask=spacing",
+      "/?answers=clean-wire.repeats.9500-30-1&ask=spacing",
+    )
+  )
+  tab.type("Distance, mm", "4760")
+  tab.type("Gaps spanned", "2")
+  step = each(
+    "Use this measurement",
+    "Can’t tell",
+    "Leave it as it is",
+    "Take one back",
+    "Start over",
+    "Withdraw Spacing",
+    "Withdraw Rhythm",
+    "Withdraw Wire",
+    "Spacing: Not asked",
+    use_saved,
+  )
+  if not tab.is_visible(step) { return }
+  before = tab.address()
+  tab.click(step)
+  expect_address_to_match(tab)
+  if tab.address() == before { return }
+
+  if is_measuring(tab) {
+    tab.type("Distance, mm", "2830")
+    tab.type("Give or take, mm", "5")
+  }
+
+  tab.back()
+  expect figures(tab)[0] == "4760"
+  expect_address_to_match(tab)
+  tab.forward()
+  expect_address_to_match(tab)
 }
 
 test "figures typed for a practice strip aren't left in the real strip's form" {
