@@ -2,7 +2,7 @@
 
 A question key that follows a mark in finished paper back to the roll, felt or wire that probably made it. The machine is invented. It has 20 parts and 42 faults, and its rolls and loops are drawn to scale, at their standard sizes.
 
-Answer one question at a time about your spoiled strip. Parts fade as they're ruled out, each with its reason, until the page says where to look. Press a part to see its faults, or an answer to change it. If you have no strip, press **Try a practice strip**, which sets your own answers aside until you stop. Your answers are in the address, so Back undoes a step and a link hands the case on. A measurement that you've typed and not yet used is kept there too, while all three of its figures are valid.
+Answer one question at a time about your spoiled strip. Parts fade as they're ruled out, each with its reason, until the page says where to look. Press a part to see its faults, or an answer to change it. If you have no strip, press **Try a practice strip**, which sets your own answers aside until you stop. Your answers are in the address, so Back undoes a step and a link hands the case on. A measurement that you've typed and not yet used is kept there too, while all three of its figures are valid. So a reload or a detour never changes a valid measurement that the form shows for a real strip. Answering Spacing, withdrawing its answer or starting over gives up what you typed. So does leaving it as it is, unless the key is asking for it anyway. When a step gives up figures, or Back brings back earlier ones, the form shows that at once.
 
 It's a page with no server, written in Stet. Stet's pages are experimental, and this one has been tried only in Chromium.
 
@@ -98,7 +98,7 @@ The proofs take it that there's memory enough, and that the score doesn't overfl
 - Every sign, every "can't tell", and the smallest and largest readings come back from the address.
 - Crossed-off parts outlast a save of the settings and a spell of practice, aren't remembered, and don't advance the question's number.
 - The Rhythm advice gives the longest felt.
-- Your answers outlast a spell of practice, and a typed measurement outlasts a detour or a reload.
+- Your answers outlast a spell of practice, and a typed measurement outlasts a detour or a reload. After a step, Back or Forward, the form shows the figures that are kept.
 - No roll, felt or wire is said to mark only the face that's turned away from it in the drawing. So the top dryers mark the underside, and the bottom dryers the top.
 - The drawing's scale, and that each practice strip can be solved.
 

@@ -46,9 +46,9 @@ live set_aside = link.read(router.query("aside") else "")
 
 // A measurement of the real strip that has been typed, and not yet used or given up. A practice
 // strip has its own printed on it, so that isn't kept.
-live typed = link.read(router.query("typed") else "").reading()
+pub live typed = link.read(router.query("typed") else "").reading()
 
-// This is what the form for the spacing opens with.
+// This is what the form for the spacing is filled with.
 pub live latest_reading: Reading? = if @sample_number is none and @typed is not none {
   @typed
 } else {
@@ -91,7 +91,14 @@ pub fn keep_typed(reading: Reading?) {
 
 pub fn pick(question: Question) { move(@notes, @typed, question, @sample_number) }
 
-pub fn leave(question: Question) { settle(:question(question), @notes) }
+// If the key is asking that question anyway, it stays open, with whatever has been typed.
+pub fn leave(question: Question) {
+  if choosing.next_question(@suspects, @notes) == question {
+    move(@notes, @typed, none, @sample_number)
+  } else {
+    settle(:question(question), @notes)
+  }
+}
 
 pub fn withdraw(subject: Subject) { settle(subject, @notes.without(subject)) }
 

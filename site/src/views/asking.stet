@@ -17,7 +17,7 @@ pub view Asking(question: Question) {
   <h2>{words.prompt(question)}</h2>
   <p class="advice">{words.advice(question, inquiry.machine)}</p>
   if question == :spacing {
-    <Measuring earlier={inquiry.latest_reading} key={inquiry.notes.reading()}/>
+    <Measuring key={inquiry.notes.reading()}/>
   } else {
     <div class="choices">
       for sign in question.signs() { <Choice sign={sign}/> }

@@ -3,11 +3,32 @@ import ../inquiry
 import ../rules/questions { Distance, Gaps, Reading, Tolerance, usual_tolerance_mm }
 import ./gauge { Gauge }
 
-pub view Measuring(earlier: Reading?) {
-  var distance_mm: Distance? = earlier?.distance_mm
-  var tolerance_mm: Tolerance? = earlier?.tolerance_mm else usual_tolerance_mm
-  var gaps: Gaps? = earlier?.gaps else 1
-  live draft = complete(@distance_mm, @tolerance_mm, @gaps)
+// What the fields hold. A figure is none while it's blank or bad.
+data Figures { distance_mm: Distance?, tolerance_mm: Tolerance?, gaps: Gaps? }
+
+fn Figures.of(reading: Reading?) -> Figures {
+  Figures {
+    distance_mm: reading?.distance_mm,
+    tolerance_mm: reading?.tolerance_mm else usual_tolerance_mm,
+    gaps: reading?.gaps else 1,
+  }
+}
+
+fn Figures.reading(self) -> Reading? {
+  Reading { distance_mm: try @distance_mm, tolerance_mm: try @tolerance_mm, gaps: try @gaps }
+}
+
+pub view Measuring() {
+  var figures = Figures.of(inquiry.latest_reading)
+  live draft = @figures.reading()
+
+  // Typing keeps the address level with the fields. So if the two differ, a step has given up what
+  // was typed or brought back earlier figures, and the fields have to follow.
+  task follow_the_address {
+    restart on inquiry.typed
+
+    if inquiry.typed != @draft { @figures = Figures.of(inquiry.latest_reading) }
+  }
 
   <div class="measuring">
     <form
@@ -16,28 +37,24 @@ pub view Measuring(earlier: Reading?) {
     >
       <label>
         "Distance, mm"
-        <input inputmode="numeric" autocomplete="off" required value={edit @distance_mm}/>
+        <input inputmode="numeric" autocomplete="off" required value={edit @figures.distance_mm}/>
       </label>
       <label>
         "Give or take, mm"
-        <input inputmode="numeric" autocomplete="off" required value={edit @tolerance_mm}/>
+        <input inputmode="numeric" autocomplete="off" required value={edit @figures.tolerance_mm}/>
       </label>
       <label>
         "Gaps spanned"
-        <input inputmode="numeric" autocomplete="off" required value={edit @gaps}/>
+        <input inputmode="numeric" autocomplete="off" required value={edit @figures.gaps}/>
       </label>
       <button class="primary">"Use this measurement"</button>
     </form>
     if @draft is some(reading) {
       <Gauge reading={reading} faults={inquiry.suspects_after(:cant_tell(:spacing))}/>
     } else {
-      <HowToMeasure gaps={@gaps else 1}/>
+      <HowToMeasure gaps={@figures.gaps else 1}/>
     }
   </div>
-}
-
-fn complete(distance_mm: Distance?, tolerance_mm: Tolerance?, gaps: Gaps?) -> Reading? {
-  Reading { distance_mm: try distance_mm, tolerance_mm: try tolerance_mm, gaps: try gaps }
 }
 
 view HowToMeasure(gaps: Gaps) {

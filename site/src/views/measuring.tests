@@ -195,6 +195,15 @@ test "leaving the spacing as it is keeps what was typed, if the key is asking fo
   expect_lasting(tab, "2830")
 }
 
+test "a figure that's cleared to be typed again isn't filled in for him, even at a crossing-off" {
+  tab = open_tab(each("/?answers=repeats", "/?answers=repeats.14360-30-1&ask=spacing"))
+  tab.type("Distance, mm", "2830")
+  tab.type("Give or take, mm", "")
+  expect figures(tab) == ["2830", "", "1"]
+  cross_off(tab, :wire)
+  expect figures(tab) == ["2830", "", "1"]
+}
+
 fn is_measuring(tab: BrowserTab) -> Bool { tab.count(css(".measuring")) == 1 }
 
 // A reload and a detour both build the form anew from the address, as a new tab does.
@@ -206,17 +215,6 @@ fn expect_address_to_match(tab: BrowserTab) {
 }
 
 test "after any step, or Back or Forward over it, the form shows just the figures that are kept" {
-  save_entries(open_tab("/"), [("Wire size, mm", "14000")])
-  tab = open_tab(
-    each(
-      "/?answers=repeats.clean-wire",
-      "/?answers=clean-wire.repeats&ask=spacing",
-      "/?answers=clean-wire.repeats.unsure-spacing&ask=spacing",
-      "/?answers=clean-wire.repeats.9500-30-1&ask=spacing",
-    )
-  )
-  tab.type("Distance, mm", "4760")
-  tab.type("Gaps spanned", "2")
   step = each(
     "Use this measurement",
     "Can’t tell",
@@ -229,6 +227,17 @@ test "after any step, or Back or Forward over it, the form shows just the figure
     "Spacing: Not asked",
     use_saved,
   )
+  if step == use_saved { save_entries(open_tab("/"), [("Wire size, mm", "14000")]) }
+  tab = open_tab(
+    each(
+      "/?answers=repeats.clean-wire",
+      "/?answers=clean-wire.repeats&ask=spacing",
+      "/?answers=clean-wire.repeats.unsure-spacing&ask=spacing",
+      "/?answers=clean-wire.repeats.9500-30-1&ask=spacing",
+    )
+  )
+  tab.type("Distance, mm", "4760")
+  tab.type("Gaps spanned", "2")
   if not tab.is_visible(step) { return }
   before = tab.address()
   tab.click(step)
