@@ -58,6 +58,10 @@ test "a bad figure is refused at its field, and nothing is saved" {
     ("Forming most stretch, %", "10.1", "from -5.0 to 10.0"),
     ("Forming least stretch, %", "-5.1", "from -5.0 to 10.0"),
     ("Forming most stretch, %", "1.25", "in tenths"),
+    ("Drying most stretch, %", "0,005", "in tenths"),
+    ("Drying most stretch, %", "0,010", "in tenths"),
+    ("Drying least stretch, %", "-0,005", "in tenths"),
+    ("Smooth roll diameter, mm", "0,890", "from 95.4"),
     ("Drying least stretch, %", "2.0", "The least can’t exceed the most."),
   )
   tab = open_tab("/?answers=repeats")
@@ -67,6 +71,17 @@ test "a bad figure is refused at its field, and nothing is saved" {
     and tab.count(css("[aria-invalid=true]")) == 1
   message = css("#{tab.attribute(field, "aria-describedby") else ""}")
   expect tab.is_visible(message) and tab.has_text(message, problem)
+}
+
+test "a comma after a leading 0 is a decimal mark, and after a 2 it may part the thousands" {
+  (field, entry, saved) = each(
+    ("Drying most stretch, %", "0,5", "drying-0_5"),
+    ("Drying most stretch, %", "0,500", "drying-0_5"),
+    ("Smooth roll size, mm", "2,796", "smooth_roll-2796"),
+  )
+  tab = open_tab("/")
+  save_entries(tab, [(field, entry)])
+  expect tab.address() == "/?settings={saved}"
 }
 
 test "a refused figure can be mended and saved" {
