@@ -41,6 +41,26 @@ test "a stretch is tenths of a percent from -5.0 to 10.0, with the least first" 
   expect stretch_from(least, most) is none
 }
 
+type ThreeDigits = Int where 0 <= it <= 999
+
+test "a comma before three digits parts the thousands just when no 0 leads the figure" (
+  before: ThreeDigits,
+  after: ThreeDigits,
+) {
+  (sign, factor) = each(("", 1), ("+", 1), ("-", -1))
+  zeros = each("", "0", "00")
+  typed = " {sign}{zeros}{before},{after.zero_pad(3)}"
+  tenths: Int? = if before > 0 and zeros.is_empty() {
+    10 * (1_000 * before + after)
+  } else if after % 100 == 0 {
+    10 * before + after / 100
+  } else {
+    none
+  }
+
+  expect read_figure(typed)?.units == tenths.map(it => factor * it)
+}
+
 test "a form that's left alone saves the settings that it opened with" (chosen: [Setting]) {
   opened = Settings.of(chosen)
   expect Draft.of(opened).settings()?.changes() == opened.changes()
