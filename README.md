@@ -28,7 +28,7 @@ When you've looked at a part and found nothing, press **Looked, it's clean**. It
 
 - **Sizes** are whole millimeters from 300 to 50,000. For a roll or a dryer you may type the diameter instead, to a tenth. Its size is then π times that, to the nearest millimeter, and only the size is kept.
 - **Stretch** is the least and the most that the sheet stretches from a section to the finished paper, from -5.0% to 10.0%, in tenths. The least can't exceed the most, and both start at 0.
-- **A bad figure** is refused at its field, and nothing is saved. A comma parts the thousands if it stands where they do, and is otherwise a decimal mark. Putting one setting or all back to standard fills in the form, and takes effect when you save.
+- **A bad figure** is refused at its field, and nothing is saved. A comma parts the thousands if it stands where they do, and is otherwise a decimal mark. A figure that begins with 0, after any sign, has no thousands, so `0,500` is a half. Putting one setting or all back to standard fills in the form, and takes effect when you save.
 - **A part's range** runs from its size with the least stretch, rounded down, to its size with the most, rounded up. A measurement fits when that range, times the gaps, meets the distance give or take its tolerance, ends included.
 - **The Rhythm advice** gives the longest felt's size as set, without stretch. The wire isn't a felt.
 - **A better tape can't break a tie** when every suspect repeats and the measurement, with all of its tolerance, lies inside every range. Where such a tie would offer Spacing, it offers to narrow the stretch instead.

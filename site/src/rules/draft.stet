@@ -3,12 +3,14 @@ import math
 import ./machine { Part, Section }
 import ./settings { OnePlace, Setting, Settings, Stretch, Tenths, Turn, percent }
 
-// A comma parts the thousands if it stands where they do, and is otherwise a decimal mark. So "0,5"
-// is never read as 5.
+// A comma parts the thousands if it stands where they do, and is otherwise a decimal mark. A figure
+// that begins with 0 has no thousands. So neither "0,5" nor "0,005" is read as 5.
 fn read_figure(typed: Str) -> OnePlace? {
   text = typed.trim()
   plain = text.replace(",", "")
-  OnePlace.read(if plain.with_commas() == text { plain } else { text.replace(",", ".") })
+  unsigned = text.strip_prefix("-") else text.strip_prefix("+") else text
+  parts_thousands = plain.with_commas() == text and not unsigned.starts_with("0")
+  OnePlace.read(if parts_thousands { plain } else { text.replace(",", ".") })
 }
 
 pub fn read_tenths(typed: Str) -> Tenths? { Tenths.of((try read_figure(typed)).units) }
