@@ -146,6 +146,39 @@ fn is_in_sight(tab: BrowserTab, selector: Str) -> Bool {
   frame.x <= box.x and box.x + box.width <= frame.x + frame.width
 }
 
+// Whether all of the focused control is in a window of this size. The miniature machine can cover
+// only what comes after the large drawing.
+fn is_focus_in_sight(tab: BrowserTab, width: Int, height: Int) -> Bool {
+  box = tab.bounding_box(css(":focus"))
+  covers = if tab.count(css(".desk :focus")) > 0 {
+    tab.bounding_boxes(css(".overview"))
+  } else {
+    []
+  }
+
+  top = covers.map(cover => cover.y + cover.height).first() else 0.0
+  top <= box.y
+    and box.y + box.height <= F64(height)
+    and 0.0 <= box.x
+    and box.x + box.width <= F64(width)
+}
+
+const four_tied =
+  "/?answers=repeats.3300-200-1.unsure-shape.unsure-light.unsure-face.unsure-surface"
+
+test "on a phone, going up with Shift+Tab shows each part that Enter would cross off" {
+  set_time_limit(120s)
+  tab = open_tab(four_tied)
+  tab.resize(390, 740)
+  tab.focus("Start over")
+  var reached = 0
+  while reached < 4 {
+    tab.press("shift+tab")
+    expect is_focus_in_sight(tab, 390, 740)
+    reached += tab.count(css(":focus", text: "Looked, it’s clean"))
+  }
+}
+
 test "the machine can be paused and run again" {
   tab = open_tab("/")
   tab.click("Pause")
