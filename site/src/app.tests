@@ -179,6 +179,30 @@ test "on a phone, going up with Shift+Tab shows each part that Enter would cross
   }
 }
 
+test "in a narrow window, every control is in sight when the keyboard reaches it, up or down" {
+  set_time_limit(3m)
+  (address, width, height) = each(
+    (four_tied, 390, 740),
+    ("/?answers=repeats.clean-wire&typed=2830-20-1", 340, 560),
+    ("/?answers=repeats.3770-20-1.hole.clean-calender_roll", 630, 560),
+    ("/?answers=repeats&ask=face&strip=1", 390, 560),
+  )
+  save_stretched(open_tab("/"))
+  tab = open_tab(address)
+  tab.resize(width, height)
+  (first, last) = (css(".tools button:first-child"), "Start over")
+  tab.focus(last)
+  var hidden = List<Text>()
+  for (key, end) in [("shift+tab", first[..]), ("tab", last)] {
+    while not tab.is_focused(end) {
+      tab.press(key)
+      if not is_focus_in_sight(tab, width, height) { hidden.push(tab.name_of(css(":focus"))) }
+    }
+  }
+
+  expect hidden == []
+}
+
 test "the machine can be paused and run again" {
   tab = open_tab("/")
   tab.click("Pause")
