@@ -95,6 +95,7 @@ The proofs take it that there's memory enough, and that the score doesn't overfl
 - Settings are remembered, outlast practice and Start over, and are kept apart from a link's and another tab's. An unreadable one is noticed.
 - The notice and the warning about saved settings show just when they should, on shuffled runs of links, saves in two tabs, practice, reloads and Back.
 - Each label stands in its section, and a phone's first screen shows a whole choice.
+- In a narrow window, each control on the page is wholly in sight when Tab or Shift+Tab reaches it. That's walked on four screens, and not inside a card or the settings.
 - Every sign, every "can't tell", and the smallest and largest readings come back from the address.
 - Crossed-off parts outlast a save of the settings and a spell of practice, aren't remembered, and don't advance the question's number.
 - The Rhythm advice gives the longest felt.

@@ -21,6 +21,9 @@
   --radius: 2px;
 }
 
+/* This keeps whatever is focused or scrolled to from ending up under the miniature machine. */
+html { scroll-padding-block: 5.5rem 0.5rem }
+
 body { background: var(--page); color: var(--ink) }
 
 main { max-width: 92rem; margin: 0 auto; padding: 1.1rem clamp(1rem, 2.5vw, 2.25rem) 2rem }
@@ -66,8 +69,7 @@ h1, h2, h3 { margin: 0; font-family: var(--serif); font-weight: 700; line-height
   border-top: 1px solid var(--ink);
 }
 
-/* The scroll margin keeps a heading from ending up under the miniature machine on a phone. */
-.desk > * { flex: 1 1 16.5rem; min-width: 0; scroll-margin-block: 5.5rem 0.5rem }
+.desk > * { flex: 1 1 16.5rem; min-width: 0 }
 
 #stage { flex: 100 1 28rem; container-type: inline-size; outline: none }
 #stage h2 { margin: 0.2rem 0 0.35rem; font-size: clamp(1.4rem, 2.2vw, 1.85rem) }
@@ -94,6 +96,9 @@ h1, h2, h3 { margin: 0; font-family: var(--serif); font-weight: 700; line-height
   line-height: 1.35;
 }
 .checks h3 { font-size: 1.2rem }
+
+/* A focused button brings the text above it into sight, since that says which part it's for. */
+.checks button { scroll-margin-top: min(18rem, 50vh) }
 
 .small-print {
   display: grid;

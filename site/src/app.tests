@@ -175,7 +175,11 @@ test "on a phone, going up with Shift+Tab shows each part that Enter would cross
   while reached < 4 {
     tab.press("shift+tab")
     expect is_focus_in_sight(tab, 390, 740)
-    reached += tab.count(css(":focus", text: "Looked, it’s clean"))
+    if tab.count(css(".checks :focus")) == 1 {
+      reached += 1
+      miniature = tab.bounding_box(css(".overview"))
+      expect miniature.y + miniature.height <= tab.bounding_box(css(".checks li:has(:focus) b")).y
+    }
   }
 }
 

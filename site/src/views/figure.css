@@ -5,6 +5,9 @@ figure { position: relative; z-index: 3; margin: 0.7rem 0 0; border-top: 2px sol
 #scroller { overflow-x: auto }
 .plate { min-width: 70rem }
 
+/* A browser doesn't slide to a focused label that's partly in sight, so only the middle counts. */
+#scroller { scroll-padding-inline: 49% }
+
 .sections { display: flex; border-bottom: 1px solid var(--rule) }
 .sections button {
   display: flex;
