@@ -44,6 +44,8 @@ When you've looked at a part and found nothing, press **Looked, it's clean**. It
 3. **The key splits faults, and not parts,** so that it can say what to look for. It may go on asking when one part is left, and a tie can offer a question that clears a fault but no whole part, though that's rare.
 4. **"Narrow the stretch" is offered even where the ranges differ only by rounding.** So a very exact reading can get it when the least stretch already equals the most, and there's nothing to narrow.
 5. **A scored shell on the bottom dryers looks just like the granite roll's nicked doctor blade.** Each leaves an unbroken rough streak on top, so the two stay tied until you cross one off.
+6. **Crossing off a part also covers its faults that "Where to look" didn't list.** If you then change an answer so that one of those fits, the part stays out until you withdraw the crossing-off.
+7. **A tie of more than four parts lists none of them,** so those are crossed off on their cards.
 
 ## The rules, and what's proved
 
