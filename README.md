@@ -46,6 +46,13 @@ When you've looked at a part and found nothing, press **Looked, it's clean**. It
 5. **A scored shell on the bottom dryers looks just like the granite roll's nicked doctor blade.** Each leaves an unbroken rough streak on top, so the two stay tied until you cross one off.
 6. **Crossing off a part also covers its faults that "Where to look" didn't list.** If you then change an answer so that one of those fits, the part stays out until you withdraw the crossing-off.
 7. **A tie of more than four parts lists none of them,** so those are crossed off on their cards.
+8. **A miscount of gaps, or a stretch that hasn't been set,** can land on another part's size and name it.
+9. **A damaged answer in a link** is dropped with no notice.
+10. **"Take one back" withdraws a changed answer,** and only Back restores the earlier one.
+11. **A crossing-off is ranked among the rechecks as a sign is,** so the first can be a part that you've just found clean.
+12. **If Back or Forward changes the settings while Machine settings is open,** the form keeps its figures, and Save can replace your saved ones with no warning.
+13. **A printout cuts off the drawing.**
+14. **In high contrast,** a reopened question's chosen answer can't be read.
 
 ## The rules, and what's proved
 
