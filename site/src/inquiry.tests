@@ -294,3 +294,36 @@ test "a crossing-off outlasts a save and travels in the link, but isn't remember
   tab.visit("/")
   expect tab.address() == "/?settings=drying-0_5" and tab.texts(css("#tally")) == ["20 parts left"]
 }
+
+test "a link's fields can come in any order, and the next step writes them afresh" {
+  tab = open_tab("/?settings=wire-14000&utm_source=x&ask=face&answers=hole.repeats.dent")
+  expect tab.texts(css(".answers li:not(.blank) b")) == ["Evenly spaced", "A dent"]
+  expect heading(tab) == "Which face shows it?"
+  tab.click("The top")
+  expect tab.address() == "/?answers=repeats.dent.top&settings=wire-14000"
+  expect heading(tab) == "How far apart are the marks?"
+}
+
+test "answers that a link sets aside count for nothing unless it has a practice strip" {
+  tab = open_tab("/?answers=repeats&aside=hole")
+  tab.click("Try a practice strip")
+  expect tab.address() == "/?strip=1&aside=repeats"
+}
+
+test "a damaged answer in a link is dropped with no notice" {
+  tab = open_tab("/?answers=repeats.4712-20-1.unsure-face.clean-top_dryers)")
+  expect heading(tab) == "2 parts are tied" and tab.count(css("main [role=alert]")) == 0
+  expect suspects_shown(tab) == ["Bottom dryers", "Top dryers"]
+}
+
+test "using the saved settings clears both notices on a link with a damaged setting" {
+  tab = open_with_reground_roll()
+  tab.visit("/?answers=repeats&settings=wire-29")
+  expect tab.texts(css("main [role=alert]")) == [
+    "A setting in this link couldn’t be read, so it’s taken as standard.",
+    "Your saved settings aren’t in use.",
+  ]
+  tab.click(use_saved)
+  expect tab.count(css("main [role=alert]")) == 0
+  expect tab.address() == "/?answers=repeats&settings=smooth_roll-2796"
+}

@@ -97,3 +97,14 @@ test "a crossing-off is marked when it's one to recheck" {
   tab = open_tab("/?answers=clean-wire.repeats.1885-20-1.clean-calender_roll")
   expect tab.texts(css(".crossed-off.doubted span")) == ["Calender roll"]
 }
+
+test "taking back a changed answer withdraws it, and Back undoes that" {
+  tab = open_tab("/?answers=repeats.2513-20-1.top")
+  tab.click("Face: The top")
+  tab.click("The underside")
+  expect heading(tab) == "It’s probably the bottom size roll"
+  tab.click("Take one back")
+  expect tab.address() == "/?answers=repeats.2513-20-1" and heading(tab) == "Which face shows it?"
+  tab.back()
+  expect heading(tab) == "It’s probably the bottom size roll"
+}

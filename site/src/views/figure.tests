@@ -119,3 +119,17 @@ test "a part that the spacing rules out gives its range" {
   expect tab.texts(css("#label-breast_roll span")) == ["Too big: 2,447 to 2,472 mm"]
   expect tab.texts(css("#label-calender_roll span")) == ["Too small: 1,885 mm round"]
 }
+
+test "the caption says how a scattered or an unbroken mark is made" {
+  (answers, caption) = each(
+    (
+      "scattered.streak.underside.rough",
+      "Trouble that comes and goes at the top dryers leaves marks with no rhythm.",
+    ),
+    (
+      "unbroken.streak.top.rough.even.steady.clean-bottom_dryers",
+      "A fault at the granite roll that never lets up draws one line, all the way to the reel.",
+    ),
+  )
+  expect open_tab("/?answers={answers}").texts(css("figcaption p")) == [caption]
+}

@@ -128,3 +128,23 @@ test "a mark isn't called unknown when its fault has only been crossed off" {
   tab = open_tab("/?answers=repeats.{distance_mm}-20-1.clean-calender_roll")
   expect tab.texts(css("#stage .advice"))[0].starts_with(opening)
 }
+
+test "a part that was crossed off for another fault is offered among the rechecks" {
+  tab = open_tab("/?answers=unbroken.top.rough.clean-bottom_dryers")
+  tab.click("Rhythm: Unbroken")
+  tab.click("Evenly spaced")
+  tab.click("Spacing: Not asked")
+  tab.type("Distance, mm", "4,712")
+  tab.click("Use this measurement")
+  expect heading(tab) == "Nothing on this machine fits"
+  expect tab.texts(css(".checks button")) == [
+    "Recheck the face",
+    "Suspect the bottom dryers again",
+    "Recheck the spacing",
+    "Recheck the rhythm",
+  ]
+  expect tab.texts(css(".checks .primary")) == ["Recheck the face"]
+  tab.click("Suspect the bottom dryers again")
+  expect heading(tab) == "It’s probably the bottom dryers"
+  expect tab.texts(css(".checks h3")) == ["A baked-on deposit"]
+}

@@ -140,3 +140,25 @@ test "crossed-off parts are set aside during practice, which has its own" {
   expect tab.texts(css(".crossed-off span")) == ["Top dryers"]
   expect heading(tab) == "It’s probably the bottom dryers"
 }
+
+test "the address holds the practice strip, and all of the real one that's waiting" {
+  tab = open_tab("/?answers=repeats.clean-wire&settings=wire-14000")
+  tab.type("Distance, mm", "2830")
+  tab.click("Try a practice strip")
+  tab.click("Evenly spaced")
+  tab.click("Face: Not asked")
+  expect tab.address()
+    == "/?answers=repeats&typed=2830-20-1&ask=face&strip=1&aside=repeats.clean-wire&settings=wire-14000"
+
+  tab.reload()
+  tab.click("Stop practicing")
+  expect tab.address() == "/?answers=repeats.clean-wire&typed=2830-20-1&settings=wire-14000"
+  expect tab.value("Distance, mm") == "2830"
+}
+
+test "typing for a practice strip leaves the address just as it was" {
+  address = "/?strip=1&answers=repeats&typed=9500-20-1&settings=wire-29"
+  tab = open_tab(address)
+  tab.type("Distance, mm", "2830")
+  expect tab.address() == address
+}

@@ -186,3 +186,17 @@ test "dust from the top dryers' doctors shows underneath" {
   expect heading(tab) == "It’s probably the top dryers"
   expect tab.texts(css(".checks h3")) == ["Dust falling from a doctor"]
 }
+
+test "a tie of five parts lists none of them" {
+  tab = open_tab("/?answers=scattered.hole.unsure-face.unsure-surface.unsure-light")
+  expect heading(tab) == "5 parts are tied" and tab.count(css(".checks")) == 0
+  expect tab.texts(css("#stage .advice"))
+    == ["They’re the ones still in color above. Another answer would shorten the walk."]
+  expect tab.texts(css(".more button")) == ["Face", "Surface", "Backlight"]
+}
+
+test "a miscount that lands on another part's size names that part, with no hint" {
+  // This is two gaps of the dryers, counted as three.
+  tab = open_tab("/?answers=repeats.9424-20-3")
+  expect heading(tab) == "It’s probably the couch roll" and tab.count(css(".miscount")) == 0
+}
