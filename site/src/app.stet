@@ -25,7 +25,7 @@ view Page() {
         if not inquiry.machine.is_standard() { <strong>"Not standard"</strong> }
       </div>
     </header>
-    if inquiry.linked.is_damaged {
+    if inquiry.address.has_damaged_setting {
       <p class="damaged" role="alert">
         "A setting in this link couldn’t be read, so it’s taken as standard."
       </p>

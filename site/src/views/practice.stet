@@ -1,11 +1,12 @@
 // The practice strip that's on the table.
 import widgets/tabs
+import ../address { SampleNumber }
 import ../inquiry
 import ../rules/samples { Sample }
 import ../words
 import ./strip { Look, Loupe, Strip }
 
-pub view Practice(number: inquiry.SampleNumber) {
+pub view Practice(number: SampleNumber) {
   var look = Look.top
   live sample = samples.all[number - 1]
 

@@ -10,7 +10,7 @@ pub var is_open = false
 pub fn open() { @is_open = true }
 
 pub view SettingsForm() {
-  var entries = Draft.of(inquiry.linked.settings)
+  var entries = Draft.of(inquiry.address.settings)
 
   // A figure is often bad until it's been typed in full, so none is marked before a save is tried.
   var was_refused = false
