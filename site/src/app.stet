@@ -22,7 +22,7 @@ view Page() {
         <button class="small" aria-haspopup="dialog" on.click={settings_form.open()}>
           "Machine settings"
         </button>
-        if not inquiry.machine.is_standard() { <strong>"Not standard"</strong> }
+        if not inquiry.settings.is_standard() { <strong>"Not standard"</strong> }
       </div>
     </header>
     if inquiry.address.has_damaged_setting {
@@ -35,7 +35,7 @@ view Page() {
     <div class="desk">
       if inquiry.sample_number is some(number) { <Practice number={number} key={number}/> }
       <section id="stage" tabindex="-1">
-        if inquiry.sets_aside_remembered and inquiry.sample_number is none {
+        if inquiry.overrides_saved_settings and inquiry.sample_number is none {
           <SavedSettingsNotice/>
         }
         if inquiry.open_question is some(question) {
@@ -58,9 +58,7 @@ view Page() {
 view SavedSettingsNotice() {
   <div class="notice">
     <p role="alert">"Your saved settings aren’t in use."</p>
-    <button class="small" on.click={inquiry.use_remembered_settings()}>
-      "Use my saved settings"
-    </button>
+    <button class="small" on.click={inquiry.use_saved_settings()}>"Use my saved settings"</button>
   </div>
 }
 

@@ -2,7 +2,6 @@
 // a step, a reload loses nothing, and a link can be handed to the next shift. Only the saved
 // settings are kept elsewhere, in the browser.
 import router
-import storage
 import ./address { Address }
 import ./rules/choosing
 import ./rules/faults { Fault, faults_of, faults_under }
@@ -11,8 +10,8 @@ import ./rules/notes { Notes }
 import ./rules/questions { Answer, Question, Reading, Subject }
 import ./rules/recheck
 import ./rules/settings { Settings }
-import ./rules/settings_link
 import ./rules/suspects { dismissal, parts_of, remaining }
+import ./saved_settings
 import ./words
 
 pub live address = Address.current()
@@ -20,27 +19,25 @@ pub live notes = @address.notes
 pub live typed = @address.typed
 pub live picked_question = @address.picked
 pub live sample_number = @address.practice?.number
-pub live machine = @address.settings_in_use()
+
+// These are the settings that the answers are judged by.
+pub live settings = @address.settings_in_use()
 
 // This is what the form for the spacing is filled with.
 pub live latest_reading: Reading? = @typed else @notes.reading()
 
-// The settings that were last saved in this browser, written as they are in a link.
-live last_saved = storage.slot<Text>("settings", "")
-live remembered = settings_link.read(@last_saved.value).settings
-
 // During practice, this goes by the settings that are waiting.
-pub live sets_aside_remembered = @address.settings.sets_aside(@remembered)
+pub live overrides_saved_settings = @address.settings.overrides(saved_settings.current)
 
-// The bare address takes them on as it opens. From then on only the address counts, so a save in
-// another tab doesn't change this one's case.
-task open_with_remembered_settings {
-  if not router.url.has('?') and not @remembered.is_standard() {
-    rewrite(Address { ..@address, settings: @remembered })
+// The bare address takes on the saved settings as it opens. From then on only the address counts,
+// so a save in another tab doesn't change this one's case.
+task open_with_saved_settings {
+  if not router.url.has('?') and not saved_settings.current.is_standard() {
+    rewrite(Address { ..@address, settings: saved_settings.current })
   }
 }
 
-pub live all_faults = faults_under(@machine)
+pub live all_faults = faults_under(@settings)
 pub live suspects = remaining(@all_faults, @notes.answers)
 pub live suspect_parts = parts_of(@suspects)
 pub live open_question: Question? = @picked_question else choosing.next_question(@suspects, @notes)
@@ -59,8 +56,8 @@ pub fn suspects_after(answer: Answer) -> List<Fault> {
 
 // Why the part has been ruled out, or none while it's a suspect.
 pub fn reason_against(part: Part) -> Text? {
-  found = try dismissal(faults_of(part, @machine), @notes.answers)
-  words.reason(found.last_faults, found.answer, @machine)
+  found = try dismissal(faults_of(part, @settings), @notes.answers)
+  words.reason(found.last_faults, found.answer, @settings)
 }
 
 pub fn give(answer: Answer) { settle(answer.subject(), @notes.after(answer)) }
@@ -106,19 +103,21 @@ pub fn next_sample() { step_to(@address.with_next_sample(), focus_id: "practice"
 pub fn stop_practicing() { step_to(@address.without_practice()) }
 
 pub fn save_settings(chosen: Settings) {
-  @last_saved.set(settings_link.write(chosen))
+  saved_settings.save(chosen)
   step_to(Address { ..@address, settings: chosen })
 }
 
-pub fn use_remembered_settings() { step_to(Address { ..@address, settings: @remembered }) }
+pub fn use_saved_settings() {
+  step_to(Address { ..@address, settings: saved_settings.current })
+}
 
 // Back undoes this. The control that was pressed may be about to go, so the focus moves to what
 // comes next.
 fn step_to(next: Address, focus_id: Str = "stage") {
-  router.step(next.href(@remembered))
+  router.step(next.href(saved_settings.current))
   Window.focus(focus_id)
   Window.scroll_into_view(focus_id)
 }
 
 // This makes no step for Back to undo.
-fn rewrite(next: Address) { router.replace(next.href(@remembered)) }
+fn rewrite(next: Address) { router.replace(next.href(saved_settings.current)) }

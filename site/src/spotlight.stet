@@ -23,7 +23,7 @@ pub live current: Spotlight? = if @pointed_at is some(part) {
 // A suspect shows a mark that it's still suspected of, and any other part shows its usual one.
 fn aimed_at(part: Part) -> Spotlight? {
   suspected = inquiry.suspects.filter(fault => fault.part == part)
-  faults = if suspected.is_empty() { faults_of(part, inquiry.machine) } else { suspected }
+  faults = if suspected.is_empty() { faults_of(part, inquiry.settings) } else { suspected }
   rhythm = Question.rhythm.signs().first_where(sign => faults.any(fault => fault.signs.has(sign)))
   Spotlight { part, rhythm: try rhythm }
 }

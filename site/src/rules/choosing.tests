@@ -81,12 +81,12 @@ test "under any settings, a true reading of a stretched sheet ends with the culp
   number: FaultNumber,
   share: u8,
 ) {
-  machine = Settings.of(chosen)
-  all = faults_under(machine)
+  settings = Settings.of(chosen)
+  all = faults_under(settings)
   culprit = all[number]
-  stretch = machine.stretch(culprit.part.section)
+  stretch = settings.stretch(culprit.part.section)
   tenths = F64(stretch.least) + F64(stretch.most - stretch.least) * F64(share) / 255.0
-  real_mm = 3.0 * F64(machine.size_mm(culprit.part) else 700) * (1.0 + tenths / 1_000.0)
+  real_mm = 3.0 * F64(settings.size_mm(culprit.part) else 700) * (1.0 + tenths / 1_000.0)
   tape = Reading { distance_mm: real_mm.round().to_int_clamped(), tolerance_mm: 1, gaps: 3 }
 
   var notes = Notes()

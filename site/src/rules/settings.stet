@@ -129,8 +129,8 @@ fn Settings.stretch_changes(self) -> List<Setting> {
 
 pub fn Settings.is_standard(self) -> Bool { @changes().is_empty() }
 
-// Whether using these settings would set aside saved ones that aren't standard.
-pub fn Settings.sets_aside(self, saved: Settings) -> Bool {
+// Whether these settings would be used in place of different saved ones that aren't standard.
+pub fn Settings.overrides(self, saved: Settings) -> Bool {
   // If it says no, then every part is judged just as the saved settings would judge it.
   claim result or saved.is_standard() or every part: Part { @range(part) == saved.range(part) }
 

@@ -15,7 +15,7 @@ pub view Asking(question: Question) {
     if @is_picked { "A closer look" } else { "Question {@answered + 1}" }
   </p>
   <h2>{words.prompt(question)}</h2>
-  <p class="advice">{words.advice(question, inquiry.machine)}</p>
+  <p class="advice">{words.advice(question, inquiry.settings)}</p>
   if question == :spacing {
     <Measuring key={inquiry.notes.reading()}/>
   } else {

@@ -35,7 +35,7 @@ pub view Figure() {
       </div>
     </div>
     <figcaption>
-      <p>{caption(spotlight.current, inquiry.machine, not inquiry.suspects.is_empty())}</p>
+      <p>{caption(spotlight.current, inquiry.settings, not inquiry.suspects.is_empty())}</p>
       <button class="link" on.click={@is_paused = not @is_paused}>
         if @is_paused { "Run" } else { "Pause" }
       </button>
@@ -134,6 +134,6 @@ view Label(part: Part, on.open) {
   >
     <b>{part.label}</b>
     if @reason is not none { <i class="sr-only">"Ruled out."</i> }
-    <span>{@reason else words.size_of(part, inquiry.machine)}</span>
+    <span>{@reason else words.size_of(part, inquiry.settings)}</span>
   </button>
 }

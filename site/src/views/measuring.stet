@@ -20,20 +20,20 @@ fn Figures.reading(self) -> Reading? {
 
 pub view Measuring() {
   var figures = Figures.of(inquiry.latest_reading)
-  live draft = @figures.reading()
+  live typed = @figures.reading()
 
   // Typing keeps the address level with the fields. So if the two differ, a step has given up what
   // was typed or brought back earlier figures, and the fields have to follow.
   task follow_the_address {
     restart on inquiry.typed
 
-    if inquiry.typed != @draft { @figures = Figures.of(inquiry.latest_reading) }
+    if inquiry.typed != @typed { @figures = Figures.of(inquiry.latest_reading) }
   }
 
   <div class="measuring">
     <form
-      on.input={inquiry.keep_typed(@draft)}
-      on.submit={if @draft is some(reading) { inquiry.give(:measured(reading)) }}
+      on.input={inquiry.keep_typed(@typed)}
+      on.submit={if @typed is some(reading) { inquiry.give(:measured(reading)) }}
     >
       <label>
         "Distance, mm"
@@ -49,7 +49,7 @@ pub view Measuring() {
       </label>
       <button class="primary">"Use this measurement"</button>
     </form>
-    if @draft is some(reading) {
+    if @typed is some(reading) {
       <Gauge reading={reading} faults={inquiry.suspects_after(:cant_tell(:spacing))}/>
     } else {
       <HowToMeasure gaps={@figures.gaps else 1}/>

@@ -17,10 +17,10 @@ pub view PartCard(part: Part, on.close) {
   <dialog.Dialog class="part-card" aria-label={part.label} on.close={on.close()}>
     <header>
       <div>
-        <p class="kicker">"{part.section.label} · {words.size_of(part, inquiry.machine)}"</p>
+        <p class="kicker">"{part.section.label} · {words.size_of(part, inquiry.settings)}"</p>
         <h2>{part.label}</h2>
-        if inquiry.machine.range(part) is some(range) {
-          stretch = inquiry.machine.stretch(part.section)
+        if inquiry.settings.range(part) is some(range) {
+          stretch = inquiry.settings.stretch(part.section)
           <p class="aside range">
             "Marks come {words.extent(range)} apart, with {words.stretch(stretch)}."
           </p>
@@ -36,7 +36,7 @@ pub view PartCard(part: Part, on.close) {
     } else if inquiry.notes.answers.has(:clean(part)) {
       <p class="clash">"You said: {words.given(:clean(part)).lower_ascii()}"</p>
     }
-    for fault in faults_of(part, inquiry.machine) key fault.title { <FaultEntry fault={fault}/> }
+    for fault in faults_of(part, inquiry.settings) key fault.title { <FaultEntry fault={fault}/> }
   </dialog.Dialog>
 }
 

@@ -60,7 +60,7 @@ pub view SettingsForm() {
           <SizeRow entry={edit @entries.sizes[at]} is_checked={@was_refused}/>
         }
       </div>
-      if inquiry.sets_aside_remembered {
+      if inquiry.overrides_saved_settings {
         <p class="replacing" role="alert">
           "Saving replaces your saved settings, which aren’t in use here."
         </p>

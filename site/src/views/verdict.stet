@@ -67,7 +67,7 @@ view Checks() {
 view Check(part: Part) {
   <li>
     <p class="aside">
-      <b id="check-{part.name}">{part.label}</b> " · {words.size_of(part, inquiry.machine)}"
+      <b id="check-{part.name}">{part.label}</b> " · {words.size_of(part, inquiry.settings)}"
     </p>
     for fault in inquiry.suspects.filter(fault => fault.part == part) key fault.title {
       <h3>{fault.title}</h3>

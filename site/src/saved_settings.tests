@@ -25,7 +25,7 @@ test "a link is judged by its own settings, and the bare address by those last s
   expect tab.texts(css("#label-smooth_roll span")) == ["2,796 mm round"]
 }
 
-test "a standard link stays standard when its answers go, whatever is remembered" {
+test "a standard link stays standard when its answers go, whatever is saved" {
   save_stretched(open_tab("/"))
   (link, button) = each(
     ("/?answers=repeats", "Start over"),
@@ -181,7 +181,7 @@ test "however he gets there, he's told just when his saved settings aren't the o
   }
 }
 
-test "two tabs keep their own settings, and the later save is remembered" {
+test "two tabs keep their own settings, and the later save stands" {
   (first, second) = (open_tab("/"), open_tab("/"))
   second.click("Machine settings")
   save_stretched(first)
@@ -192,7 +192,7 @@ test "two tabs keep their own settings, and the later save is remembered" {
   expect first.address() == "/?{stretched}" and open_tab("/").address() == "/?settings=wire-14000"
 }
 
-test "a refused save isn't remembered, and a return to standard is" {
+test "a refused form isn't saved, and a return to standard is" {
   tab = open_tab("/")
   save_entries(tab, [("Wire size, mm", "14000")])
   save_entries(tab, [("Wire size, mm", "15000"), ("King roll size, mm", "299")])
@@ -202,14 +202,14 @@ test "a refused save isn't remembered, and a return to standard is" {
   expect tab.address() == "/" and open_tab("/").address() == "/"
 }
 
-test "settings apply even if the browser can't remember them" {
+test "settings apply even if the browser can't save them" {
   tab = open_tab("/?answers=repeats.2460-20-1")
   tab.set_storage_full(true)
   save_stretched(tab)
   expect heading(tab) == "It’s probably the breast roll"
 }
 
-test "a crossing-off outlasts a save and travels in the link, but isn't remembered" {
+test "a crossing-off outlasts a save and travels in the link, but isn't saved itself" {
   tab = open_tab("/?answers=repeats.4712-20-1.unsure-face")
   cross_off(tab, :top_dryers)
   save_entries(tab, [("Drying most stretch, %", "0.5")])
