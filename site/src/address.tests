@@ -16,7 +16,7 @@ test "every sign comes back from the address" {
   expect tab.texts(css(".answers li:not(.blank) b")) == [words.choice(sign)]
 }
 
-test "every doubt comes back from the address, beside its own question" {
+test "every can't tell comes back from the address, beside its own question" {
   question = each(Question.all)
   tab = open_tab("/?ask={question.name}")
   tab.click("Can’t tell")

@@ -43,8 +43,8 @@ pub live suspect_parts = parts_of(@suspects)
 pub live open_question: Question? = @picked_question else choosing.next_question(@suspects, @notes)
 
 // These are the answers to recheck, and there are none while anything fits.
-pub live doubts: List<List<Answer>> = if @suspects.is_empty() {
-  recheck.doubts(@all_faults, @notes.answers)
+pub live rechecks: List<List<Answer>> = if @suspects.is_empty() {
+  recheck.rechecks(@all_faults, @notes.answers)
 } else {
   []
 }

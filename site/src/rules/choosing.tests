@@ -1,6 +1,6 @@
 import ./faults { faults_under, known_faults }
 import ./helpers { stretching }
-import ./recheck { doubts }
+import ./recheck { rechecks }
 import ./settings { Setting, Settings }
 import ./suspects { remaining }
 
@@ -184,7 +184,7 @@ fn trace_to_the_end(culprit: Fault, tapes: [Tape], notes: Notes) {
   expect tiebreakers(suspects, notes).has(:spacing) == (remaining(suspects, closest) != suspects)
 }
 
-test "any mix of true answers and doubts ends with the culprit, and with nothing left to ask" {
+test "any mix of true answers and can't tell ends with the culprit, and with nothing left to ask" {
   trace_to_the_end(each(known_faults), careful_tapes + rough_tapes, Notes())
 }
 
@@ -211,6 +211,6 @@ test "a reading just past its tolerance loses the culprit, and is offered if not
   expect not suspects.has(culprit)
   if suspects.is_empty() {
     expect next_question(suspects, notes) is none
-    expect doubts(known_faults, notes.answers).has(answers_about(culprit, :spacing, tape))
+    expect rechecks(known_faults, notes.answers).has(answers_about(culprit, :spacing, tape))
   }
 }

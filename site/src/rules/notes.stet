@@ -65,7 +65,11 @@ pub fn Notes.withdraw(edit self, subject: Subject) {
 }
 
 // "Can't tell" loses no suspect even when it replaces an earlier answer.
-pub proof fn doubt_eliminates_nothing(faults: [Fault], notes: Notes, question: Question) {
+pub proof fn changing_to_cant_tell_eliminates_nothing(
+  faults: [Fault],
+  notes: Notes,
+  question: Question,
+) {
   claim every fault in suspects.remaining(faults, notes.answers) {
     suspects.remaining(faults, notes.after(:cant_tell(question)).answers).has(fault)
   }

@@ -12,13 +12,13 @@ fn clashes(fault: Fault, answers: [Answer]) -> List<Answer> {
   answers.filter(answer => not fits(fault, answer))
 }
 
-// Each list holds answers that would let some fault fit if they were withdrawn, and is as short as
-// any such list can be. That's usually one answer. The likeliest mistake comes first.
-pub fn doubts(faults: [Fault], answers: [Answer]) -> List<List<Answer>> {
+// A recheck is a list of answers that would let some fault fit if they were withdrawn. These are as
+// short as any can be, which is usually one answer. The likeliest mistake comes first.
+pub fn rechecks(faults: [Fault], answers: [Answer]) -> List<List<Answer>> {
   claim result.is_empty() == faults.is_empty()
-  claim every doubted in result { not fit_without(doubted, faults, answers).is_empty() }
-  claim every doubted in result {
-    every fault in faults { doubted.size <= clashes(fault, answers).size }
+  claim every recheck in result { not fit_without(recheck, faults, answers).is_empty() }
+  claim every recheck in result {
+    every fault in faults { recheck.size <= clashes(fault, answers).size }
   }
 
   // Every shortest list is offered, just once, and nothing else is.
@@ -27,9 +27,9 @@ pub fn doubts(faults: [Fault], answers: [Answer]) -> List<List<Answer>> {
       or any other in faults { clashes(other, answers).size < clashes(fault, answers).size }
   }
 
-  claim every doubted in result { result.count_of(doubted) == 1 }
-  claim every doubted in result {
-    any fault in faults { doubted == clashes(fault, answers) }
+  claim every recheck in result { result.count_of(recheck) == 1 }
+  claim every recheck in result {
+    any fault in faults { recheck == clashes(fault, answers) }
   }
 
   fewest = faults.map(fault => clashes(fault, answers).size).min() else return []
@@ -37,36 +37,36 @@ pub fn doubts(faults: [Fault], answers: [Answer]) -> List<List<Answer>> {
   for at, fault in faults {
     invariant found.size > 0 or every done in faults[..at] { clashes(done, answers).size != fewest }
 
-    doubted = clashes(fault, answers)
-    if doubted.size == fewest and not found.has(doubted) { found.push(doubted) }
+    recheck = clashes(fault, answers)
+    if recheck.size == fewest and not found.has(recheck) { found.push(recheck) }
   }
 
-  found.sorted_by(doubted => rank(doubted, faults, answers))
+  found.sorted_by(recheck => rank(recheck, faults, answers))
 }
 
-// A wrong measurement seldom lands on a real size by chance. So the eye is doubted before the tape
-// if that would bring back a part of the measured size, and otherwise after it. Beyond that, an
-// answer is likelier to be wrong the more faults it alone shuts out.
-fn rank(doubted: [Answer], faults: [Fault], answers: [Answer]) -> (Bool, Bool, Int) {
-  revived = fit_without(doubted, faults, answers)
+// A wrong measurement seldom lands on a real size by chance. So the eye is rechecked before the
+// tape if that would bring back a part of the measured size, and otherwise after it. Beyond that,
+// an answer is likelier to be wrong the more faults it alone shuts out.
+fn rank(recheck: [Answer], faults: [Fault], answers: [Answer]) -> (Bool, Bool, Int) {
+  revived = fit_without(recheck, faults, answers)
   matches_the_tape = answers.any(
     answer => answer is :measured(reading) and revived.any(fault => size_fits(fault, reading))
   )
-  doubts_the_tape = doubted.any(answer => answer is :measured(_))
-  (not matches_the_tape, not doubts_the_tape, -revived.size)
+  has_the_tape = recheck.any(answer => answer is :measured(_))
+  (not matches_the_tape, not has_the_tape, -revived.size)
 }
 
-// The faults that fit all of the answers but the doubted ones.
-pub fn fit_without(doubted: [Answer], faults: [Fault], answers: [Answer]) -> List<Fault> {
+// The faults that fit all of the answers but those of the recheck.
+pub fn fit_without(recheck: [Answer], faults: [Fault], answers: [Answer]) -> List<Fault> {
   claim every fault in result {
-    faults.has(fault) and every answer in answers { fits(fault, answer) or doubted.has(answer) }
+    faults.has(fault) and every answer in answers { fits(fault, answer) or recheck.has(answer) }
   }
 
   claim every fault in faults {
-    result.has(fault) == every answer in answers { fits(fault, answer) or doubted.has(answer) }
+    result.has(fault) == every answer in answers { fits(fault, answer) or recheck.has(answer) }
   }
 
-  faults.filter(fault => answers.all(answer => doubted.has(answer) or fits(fault, answer)))
+  faults.filter(fault => answers.all(answer => recheck.has(answer) or fits(fault, answer)))
 }
 
 // The harm to avoid is having someone recheck everything but the one answer that he got wrong.
@@ -78,7 +78,7 @@ pub proof fn a_lone_mistake_is_offered(
 ) {
   require faults.has(culprit) and remaining(faults, answers).is_empty()
   require answers.filter(answer => not is_true_of(culprit, answer)) == [mistake]
-  claim any doubted in doubts(faults, answers) { doubted == [mistake] }
+  claim any recheck in rechecks(faults, answers) { recheck == [mistake] }
 }
 
 // Take any answers whose withdrawal would let a fault fit. No offer is longer, and if none is
@@ -91,8 +91,8 @@ pub proof fn every_smallest_recheck_is_offered(
   require not fit_without(withdrawn, faults, answers).is_empty()
 
   spec given = answers.filter(answer => withdrawn.has(answer))
-  claim every doubted in doubts(faults, answers) { doubted.size <= given.size }
-  claim any doubted in doubts(faults, answers) { doubted.size < given.size or doubted == given }
+  claim every recheck in rechecks(faults, answers) { recheck.size <= given.size }
+  claim any recheck in rechecks(faults, answers) { recheck.size < given.size or recheck == given }
 
   spec revived = fit_without(withdrawn, faults, answers)[0]
   clashes_are_among(revived, answers, withdrawn)

@@ -7,30 +7,30 @@ fn measured(distance_mm: u16) -> Answer { :measured(Reading { distance_mm }) }
 
 test "a spacing that matches no part is the first to recheck, and then the rhythm" {
   answers = [measured(9_000), Answer.saw(:repeats), Answer.saw(:dent)]
-  expect doubts(known_faults, answers) == [[measured(9_000)], [Answer.saw(:repeats)]]
+  expect rechecks(known_faults, answers) == [[measured(9_000)], [Answer.saw(:repeats)]]
 }
 
-test "when the spacing matches a part, the eye is doubted before the tape" {
+test "when the spacing matches a part, the eye is rechecked before the tape" {
   // The size rolls are 2,513 mm round, and only make streaks. Scattered holes would leave the match
   // to chance, so the rhythm comes last.
   answers = [Answer.saw(:repeats), measured(2_513), Answer.saw(:hole)]
-  expect doubts(known_faults, answers)
+  expect rechecks(known_faults, answers)
     == [[Answer.saw(:hole)], [measured(2_513)], [Answer.saw(:repeats)]]
 
   revived = fit_without([:saw(:hole)], known_faults, answers)
   expect parts_of(revived) == [:top_size_roll, :bottom_size_roll]
 }
 
-test "the answer that shuts out more faults is doubted first" {
+test "the answer that shuts out more faults is rechecked first" {
   // "Unbroken" shuts out the twelve faults that make holes, and "hole" the eleven unbroken ones.
   answers = [Answer.saw(:unbroken), Answer.saw(:hole)]
-  expect doubts(known_faults, answers) == [[Answer.saw(:unbroken)], [Answer.saw(:hole)]]
+  expect rechecks(known_faults, answers) == [[Answer.saw(:unbroken)], [Answer.saw(:hole)]]
 }
 
-test "two answers are doubted together when neither would do alone" {
+test "two answers are rechecked together when neither would do alone" {
   (unbroken, hole, steady) = (Answer.saw(:unbroken), Answer.saw(:hole), Answer.saw(:steady))
   tape = measured(9_000)
-  expect doubts(known_faults, [unbroken, hole, tape, steady])
+  expect rechecks(known_faults, [unbroken, hole, tape, steady])
     == [[hole, tape], [unbroken, tape], [unbroken, steady], [unbroken, hole]]
 }
 
@@ -43,7 +43,7 @@ test "a lone wrong sign is offered, and withdrawing it brings the culprit back" 
   for sign in Sign.all.filter(it => not culprit.signs.has(it)) {
     answers = truth.after(:saw(sign)).answers
     if not remaining(known_faults, answers).is_empty() { continue }
-    expect doubts(known_faults, answers).has([Answer.saw(sign)])
+    expect rechecks(known_faults, answers).has([Answer.saw(sign)])
     expect fit_without([:saw(sign)], known_faults, answers).has(culprit)
   }
 }

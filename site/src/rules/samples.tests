@@ -23,7 +23,7 @@ test "all of a sample's signs come from one of its culprit's faults" {
   expect parts_of(remaining(known_faults, answers)).has(sample.culprit)
 }
 
-test "a wrong sign or distance is a misreading, and a doubt isn't" {
+test "a wrong sign or distance is a misreading, and can't tell isn't" {
   notes = Notes().after(:saw(:top)).after(:saw(:hole)).after(:cant_tell(:light))
   expect all[0].misread(notes.after(:measured(Reading { distance_mm: 2_380 })))
     == [:question(:face), :question(:spacing)]

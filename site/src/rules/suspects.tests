@@ -10,8 +10,8 @@ fn measured(distance_mm: u16, tolerance_mm: u8) -> Answer {
 }
 
 test "someone who can't tell anything is left with every fault" {
-  shrugs = Question.all.map(question => Answer.cant_tell(question))
-  expect remaining(known_faults, shrugs) == known_faults
+  answers = Question.all.map(question => Answer.cant_tell(question))
+  expect remaining(known_faults, answers) == known_faults
 }
 
 test "an exact match stays tied with the other sizes in its tolerance" {

@@ -20,7 +20,7 @@ button.entry:hover b { text-decoration: underline }
 .crossed-off .entry { grid-template-columns: 7.5rem 1fr }
 
 .blank b { color: var(--soft-ink); font: italic 0.9rem var(--serif) }
-.doubted b {
+.to-recheck b {
   color: var(--suspect);
   text-decoration: underline wavy 1px;
   text-underline-offset: 3px;

@@ -46,7 +46,7 @@ view Row(question: Question) {
   <li
     class.open={inquiry.open_question == question}
     class.blank={@given is none}
-    class.doubted={@given is some(answer) and is_doubted(answer)}
+    class.to-recheck={@given is some(answer) and is_to_recheck(answer)}
   >
     <button
       class="plain entry"
@@ -61,7 +61,7 @@ view Row(question: Question) {
 }
 
 view CrossedOff(part: Part) {
-  <li class="crossed-off" class.doubted={is_doubted(:clean(part))}>
+  <li class="crossed-off" class.to-recheck={is_to_recheck(:clean(part))}>
     <p class="entry">
       <span>{part.label}</span>
       <b>{words.given(:clean(part))}</b>
@@ -80,4 +80,4 @@ view Withdraw(subject: Subject) {
   </button>
 }
 
-fn is_doubted(answer: Answer) -> Bool { inquiry.doubts.any(doubted => doubted.has(answer)) }
+fn is_to_recheck(answer: Answer) -> Bool { inquiry.rechecks.any(recheck => recheck.has(answer)) }

@@ -95,7 +95,7 @@ test "withdrawing a crossing-off doesn't bring back a part that an answer rules 
 
 test "a crossing-off is marked when it's one to recheck" {
   tab = open_tab("/?answers=clean-wire.repeats.1885-20-1.clean-calender_roll")
-  expect tab.texts(css(".crossed-off.doubted span")) == ["Calender roll"]
+  expect tab.texts(css(".crossed-off.to-recheck span")) == ["Calender roll"]
 }
 
 test "taking back a changed answer withdraws it, and Back undoes that" {

@@ -2,13 +2,13 @@
 import ../inquiry
 import ../rules/faults { Fault }
 import ../rules/questions { Answer, Reading, Subject }
-import ../rules/recheck
+import ../rules/recheck { fit_without, miscounts }
 import ../rules/suspects { parts_of }
 import ../words
 import ./gauge { Gauge }
 
 pub view NoFit() {
-  live is_match_crossed_off = inquiry.doubts.any(doubted => doubted is [:clean(_)])
+  live is_match_crossed_off = inquiry.rechecks.any(recheck => recheck is [:clean(_)])
 
   <p class="kicker">"No match"</p>
   <h2>"Nothing on this machine fits"</h2>
@@ -21,36 +21,38 @@ pub view NoFit() {
     "If they and the machine’s settings all hold up, the cause is one that this key doesn’t know."
   </p>
   <ul class="checks">
-    for rank, doubted in inquiry.doubts key rank { <Doubt doubted={doubted} is_first={rank == 0}/> }
+    for rank, recheck in inquiry.rechecks key rank {
+      <Recheck recheck={recheck} is_first={rank == 0}/>
+    }
   </ul>
 }
 
-view Doubt(doubted: [Answer], is_first: Bool) {
-  revived = recheck.fit_without(doubted, inquiry.all_faults, inquiry.notes.answers)
+view Recheck(recheck: [Answer], is_first: Bool) {
+  revived = fit_without(recheck, inquiry.all_faults, inquiry.notes.answers)
 
   <li>
     <p class="aside">
       if is_first { "Recheck first" } else { "Or else" }
     </p>
-    for answer in doubted key answer.subject() {
+    for answer in recheck key answer.subject() {
       <h3>"{words.subject(answer.subject())}: {words.given(answer)}"</h3>
     }
     <p class="revived">
-      "Without {if doubted.size == 1 { "this answer" } else { "these answers" }}, "
+      "Without {if recheck.size == 1 { "this answer" } else { "these answers" }}, "
       "{words.named(parts_of(revived))} would fit."
     </p>
-    if inquiry.notes.reading() is some(reading) and doubted.has(:measured(reading)) {
+    if inquiry.notes.reading() is some(reading) and recheck.has(:measured(reading)) {
       <TapeHints reading={reading} faults={revived}/>
     }
     <div class="row">
-      for answer in doubted key answer.subject() {
-        <Recheck subject={answer.subject()} is_first={is_first}/>
+      for answer in recheck key answer.subject() {
+        <RecheckButton subject={answer.subject()} is_first={is_first}/>
       }
     </div>
   </li>
 }
 
-view Recheck(subject: Subject, is_first: Bool) {
+view RecheckButton(subject: Subject, is_first: Bool) {
   match subject {
     :question(question) => <button
       class="small"
@@ -70,7 +72,7 @@ view Recheck(subject: Subject, is_first: Bool) {
 }
 
 view TapeHints(reading: Reading, faults: [Fault]) {
-  for miscount in recheck.miscounts(reading, faults) key miscount.gaps {
+  for miscount in miscounts(reading, faults) key miscount.gaps {
     <p class="miscount">
       if miscount.gaps > reading.gaps {
         "Did you miss a faint mark? "

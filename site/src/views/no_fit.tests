@@ -9,7 +9,7 @@ test "a doubled spacing fits nothing, and is mended by counting the missed mark"
   tab.click("Use this measurement")
   expect heading(tab) == "Nothing on this machine fits" and suspects_shown(tab).is_empty()
   expect tab.texts(css(".checks h3")) == ["Spacing: 3,770 ± 20 mm", "Rhythm: Evenly spaced"]
-  expect tab.texts(css(".answers .doubted b")) == ["Evenly spaced", "3,770 ± 20 mm"]
+  expect tab.texts(css(".answers .to-recheck b")) == ["Evenly spaced", "3,770 ± 20 mm"]
   expect tab.texts(css(".miscount"))
     == ["Did you miss a faint mark? As 2 gaps, that distance fits the calender roll."]
   expect tab.texts(css(".gauge span")) == ["314 mm under", "942 mm over", "942 mm over"]
@@ -18,7 +18,7 @@ test "a doubled spacing fits nothing, and is mended by counting the missed mark"
   tab.type("Gaps spanned", "2")
   tab.click("Use this measurement")
   expect heading(tab) == "It’s probably the calender roll"
-  expect tab.count(css(".answers .doubted")) == 0
+  expect tab.count(css(".answers .to-recheck")) == 0
 }
 
 test "answers that disagree are all offered, with what each one shuts out" {
@@ -54,7 +54,7 @@ test "every recheck is shown and marked, and the gauge goes with the spacing alo
   tab = open_tab("/?answers=repeats.2513-20-1.underside.rough")
   expect tab.texts(css(".checks h3"))
     == ["Surface: Rough", "Spacing: 2,513 ± 20 mm", "Rhythm: Evenly spaced"]
-  expect tab.texts(css(".answers .doubted b")) == ["Evenly spaced", "2,513 ± 20 mm", "Rough"]
+  expect tab.texts(css(".answers .to-recheck b")) == ["Evenly spaced", "2,513 ± 20 mm", "Rough"]
   expect tab.count(css(".gauge")) == 1 and tab.count(css(".checks > li:nth-child(2) .gauge")) == 1
 }
 

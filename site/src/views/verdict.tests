@@ -27,7 +27,7 @@ test "a mark that doesn't repeat isn't offered a measurement to confirm it" {
   expect tab.texts(css(".more button")) == ["Shape", "Backlight", "Position"]
 }
 
-test "a tie names the doubtful answer that would break it, and no other" {
+test "a tie names the can't tell that would break it, and no other" {
   tab = open_tab("/?answers=repeats.4712-20-1.unsure-light.unsure-face")
   expect heading(tab) == "2 parts are tied"
   expect tab.texts(css(".checks b")) == ["Top dryers", "Bottom dryers"]
@@ -86,7 +86,7 @@ test "someone who can't tell anything ends with every part tied" {
   expect heading(tab) == "20 parts are tied" and tab.count(css(".more button")) == 7
 }
 
-test "a doubt is offered again if it could separate the last part's faults, and not otherwise" {
+test "can't tell is offered again if it could separate the last part's faults, and not otherwise" {
   // The top felt's seam leaves a streak and its wad a dent, but both mark the top.
   tab = open_tab("/?answers=repeats.9530-5-1.unsure-shape.unsure-light.unsure-face")
   expect heading(tab) == "It’s probably the top felt" and tab.count(css(".checks h3")) == 2
