@@ -3,7 +3,7 @@
 import test_tabs { css, open_tab }
 import ./rules/machine { Part }
 import ./rules/questions { Sign }
-import ./views/helpers { heading, suspects_shown }
+import ./views/helpers { heading, measure, suspects_shown }
 import ./words
 
 with test_tabs
@@ -29,10 +29,7 @@ test "the smallest and largest readings come back from the address" {
   (distance, tolerance, gaps, listed) =
     each(("1", "0", "1", "1 ± 0 mm"), ("999,999", "9,999", "20", "999,999 ± 9,999 mm over 20 gaps"))
   tab = open_tab("/?ask=spacing")
-  tab.type("Distance, mm", distance)
-  tab.type("Give or take, mm", tolerance)
-  tab.type("Gaps spanned", gaps)
-  tab.click("Use this measurement")
+  measure(tab, distance, tolerance: tolerance, gaps: gaps)
   tab.reload()
   expect tab.texts(css(".answers li:not(.blank) b")) == [listed]
 }

@@ -2,7 +2,7 @@ import test_tabs { BrowserTab, css, open_tab, wait }
 import ./rules/faults { faults_of }
 import ./rules/machine { Part, Section }
 import ./rules/settings { standard }
-import ./views/helpers { save_stretched }
+import ./views/helpers { measure, save_entries, save_stretched, use_saved }
 
 with test_tabs
 
@@ -79,8 +79,7 @@ test "the settings fit a phone, with Save in sight" {
 test "on a phone, the drawing slides to the suspect, and to a section that's pressed" {
   tab = open_tab("/?answers=repeats")
   tab.resize(390, 800)
-  tab.type("Distance, mm", "1885")
-  tab.click("Use this measurement")
+  measure(tab, "1885")
   wait(1s)
   expect 0.0 < tab.bounding_box(css("#label-calender_roll")).x < 290.0
   expect tab.count(css(".overview .suspect")) == 1
@@ -205,6 +204,24 @@ test "in a narrow window, every control is in sight when the keyboard reaches it
   }
 
   expect hidden == []
+}
+
+test "Enter presses a button as a click does" {
+  save_entries(open_tab("/"), [("Wire size, mm", "14000")])
+  (address, button) = each(
+    ("/?answers=repeats&ask=face", "The underside"),
+    ("/?answers=repeats&ask=face", "Can’t tell"),
+    ("/?answers=repeats&ask=face", "Leave it as it is"),
+    ("/?answers=repeats&ask=face", "Spacing: Not asked"),
+    ("/?answers=repeats.1885-20-1", "Looked, it’s clean"),
+    ("/?answers=repeats", use_saved),
+    ("/?answers=repeats", "Try a practice strip"),
+    ("/?strip=1", "Stop practicing"),
+  )
+  (clicked, keyed) = (open_tab(address), open_tab(address))
+  clicked.click(button)
+  keyed.press_in(button, "enter")
+  expect keyed.address() == clicked.address() and keyed.address() != address
 }
 
 test "the machine can be paused and run again" {

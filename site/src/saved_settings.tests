@@ -2,7 +2,7 @@
 import random
 import test_tabs { BrowserTab, css, open_tab }
 import ./views/helpers {
-  cross_off, heading, save_entries, save_stretched, says_saved_are_unused, stretched,
+  cross_off, heading, measure, save_entries, save_stretched, says_saved_are_unused, stretched,
   suspects_shown, use_saved, warns_of_replacing,
 }
 
@@ -55,8 +55,7 @@ test "after someone else's link, the page says that the saved settings aren't in
   expect says_saved_are_unused(tab)
   tab.click("Start over")
   tab.click("Evenly spaced")
-  tab.type("Distance, mm", "2,796")
-  tab.click("Use this measurement")
+  measure(tab, "2,796")
   expect suspects_shown(tab) == ["Grooved roll"] and says_saved_are_unused(tab)
 
   tab.click(use_saved)
@@ -159,8 +158,8 @@ test "however he gets there, he's told just when his saved settings aren't the o
         saved = setup
       }
       :start_over => if tab.is_enabled("Start over") { tab.click("Start over") }
-      :practice => tab.press_in(css(".tools button:first-child"), "enter")
-      :restore => if tab.is_visible(use_saved) { tab.press_in(use_saved, "enter") }
+      :practice => tab.click(css(".tools button:first-child"))
+      :restore => if tab.is_visible(use_saved) { tab.click(use_saved) }
       :reload => tab.reload()
     }
 

@@ -8,6 +8,21 @@ pub fn suspects_shown(tab: BrowserTab) -> List<Text> {
 
 pub fn heading(tab: BrowserTab) -> Text { tab.texts(css("#stage h2")).join("|") }
 
+// Picks Spacing under "Your answers", whatever its answer is.
+pub fn open_spacing(tab: BrowserTab) { tab.click(css(".answers li:nth-child(2) .entry")) }
+
+// Fills in the open form for the spacing. A figure that isn't given stays as it is.
+pub fn type_reading(tab: BrowserTab, distance: Str, tolerance: Str? = none, gaps: Str? = none) {
+  tab.type("Distance, mm", distance)
+  if tolerance is some(figure) { tab.type("Give or take, mm", figure) }
+  if gaps is some(figure) { tab.type("Gaps spanned", figure) }
+}
+
+pub fn measure(tab: BrowserTab, distance: Str, tolerance: Str? = none, gaps: Str? = none) {
+  type_reading(tab, distance, tolerance: tolerance, gaps: gaps)
+  tab.click("Use this measurement")
+}
+
 pub fn cross_off(tab: BrowserTab, part: Part) {
   tab.click(css("#label-{part.name}"))
   tab.click(css("dialog button", text: "Looked, it’s clean"))

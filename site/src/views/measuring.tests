@@ -1,5 +1,8 @@
 import test_tabs { BrowserTab, css, open_tab }
-import ./helpers { cross_off, heading, save_entries, use_saved, stretched, suspects_shown }
+import ./helpers {
+  cross_off, heading, measure, open_spacing, save_entries, stretched, suspects_shown, type_reading,
+  use_saved,
+}
 
 with test_tabs
 
@@ -42,9 +45,7 @@ test "spanning four gaps separates rolls that one gap leaves tied" {
 
 test "a looser tolerance ties more parts" {
   tab = open_tab("/?answers=repeats")
-  tab.type("Distance, mm", "9500")
-  tab.type("Give or take, mm", "30")
-  tab.click("Use this measurement")
+  measure(tab, "9500", tolerance: "30")
   expect suspects_shown(tab) == ["Bottom felt", "Top felt"]
 }
 
@@ -94,8 +95,7 @@ test "measuring between marks that may be scattered doesn't clear the part that 
 
 test "a typed measurement is still there after another answer is mended" {
   tab = open_tab("/?answers=repeats.hole")
-  tab.type("Distance, mm", "10050")
-  tab.type("Gaps spanned", "4")
+  type_reading(tab, "10050", gaps: "4")
   expect tab.count(css(".gauge .fits")) == 0
   tab.click("Shape: A hole")
   tab.click("A streak")
@@ -107,9 +107,7 @@ type Detour = reload | other_question | withdrawal | practice | other_question_a
 
 test "a typed measurement outlasts any detour" {
   tab = open_tab(each("/?answers=repeats.dent", "/?answers=repeats.dent.2830-20-1&ask=spacing"))
-  tab.type("Distance, mm", "11310")
-  tab.type("Give or take, mm", "5")
-  tab.type("Gaps spanned", "4")
+  type_reading(tab, "11310", tolerance: "5", gaps: "4")
   match each(Detour.all) {
     :reload => tab.reload()
     :other_question => tab.click("Face: Not asked")
@@ -118,8 +116,7 @@ test "a typed measurement outlasts any detour" {
       tab.click("Try a practice strip")
       tab.click("Evenly spaced")
       expect tab.value("Distance, mm") == ""
-      tab.type("Distance, mm", "2830")
-      tab.click("Use this measurement")
+      measure(tab, "2830")
       tab.click("Stop practicing")
     }
     :other_question_and_back => {
@@ -128,7 +125,7 @@ test "a typed measurement outlasts any detour" {
     }
   }
 
-  tab.click(css(".answers li:nth-child(2) .entry"))
+  open_spacing(tab)
   tab.click("Use this measurement")
   expect tab.is_visible("Spacing: 11,310 ± 5 mm over 4 gaps")
 }
@@ -143,7 +140,7 @@ test "a typed measurement isn't kept once it's been given up" {
     ("Leave it as it is", "2830"),
   )
   tab.click(button)
-  tab.click(css(".answers li:nth-child(2) .entry"))
+  open_spacing(tab)
   expect tab.value("Distance, mm") == left
 }
 
@@ -151,15 +148,11 @@ fn figures(tab: BrowserTab) -> List<Text> {
   ["Distance, mm", "Give or take, mm", "Gaps spanned"].map(field => tab.value(field))
 }
 
-fn open_spacing(tab: BrowserTab) {
-  tab.press_in(css(".answers li:nth-child(2) .entry"), "enter")
-}
-
 // Checks that the form shows this distance now, after a detour to Rhythm, and after a reload.
 fn expect_lasting(tab: BrowserTab, distance: Str) {
   expect figures(tab) == [distance, "20", "1"]
   tab.click("Rhythm: Evenly spaced")
-  tab.press_in("Leave it as it is", "enter")
+  tab.click("Leave it as it is")
   expect figures(tab) == [distance, "20", "1"]
   tab.reload()
   expect figures(tab) == [distance, "20", "1"]
@@ -179,7 +172,7 @@ test "Back brings back the figures that were typed before, at once" {
 test "taking back the spacing's answer gives up what was typed for it, at once" {
   tab = open_tab("/")
   tab.click("Evenly spaced")
-  tab.press_in("Can’t tell", "enter")
+  tab.click("Can’t tell")
   open_spacing(tab)
   tab.type("Distance, mm", "2830")
   tab.click("Take one back")
@@ -197,8 +190,7 @@ test "leaving the spacing as it is keeps what was typed, if the key is asking fo
 
 test "a figure that's cleared to be typed again isn't filled in for him, even at a crossing-off" {
   tab = open_tab(each("/?answers=repeats", "/?answers=repeats.14360-30-1&ask=spacing"))
-  tab.type("Distance, mm", "2830")
-  tab.type("Give or take, mm", "")
+  type_reading(tab, "2830", tolerance: "")
   expect figures(tab) == ["2830", "", "1"]
   cross_off(tab, :wire)
   expect figures(tab) == ["2830", "", "1"]
@@ -236,18 +228,14 @@ test "after any step, or Back or Forward over it, the form shows just the figure
       "/?answers=clean-wire.repeats.9500-30-1&ask=spacing",
     )
   )
-  tab.type("Distance, mm", "4760")
-  tab.type("Gaps spanned", "2")
+  type_reading(tab, "4760", gaps: "2")
   if not tab.is_visible(step) { return }
   before = tab.address()
   tab.click(step)
   expect_address_to_match(tab)
   if tab.address() == before { return }
 
-  if is_measuring(tab) {
-    tab.type("Distance, mm", "2830")
-    tab.type("Give or take, mm", "5")
-  }
+  if is_measuring(tab) { type_reading(tab, "2830", tolerance: "5") }
 
   tab.back()
   expect figures(tab)[0] == "4760"
@@ -276,8 +264,7 @@ test "the gauge draws a range, and counts from its nearer end" {
     ("9788", "4", "Fits", "M0.0 17v-8H100l5 4-5 4z"),
   )
   tab = open_tab("/?answers=repeats&{stretched}")
-  tab.type("Distance, mm", distance)
-  tab.type("Gaps spanned", gaps)
+  type_reading(tab, distance, gaps: gaps)
   expect tab.texts(css(".gauge li:has(.range) b")) == ["Breast roll"]
   expect tab.texts(css(".gauge li:has(.range) span")) == [verdict]
   expect tab.attribute(css(".gauge .range"), "d") == bar

@@ -1,12 +1,11 @@
 import test_tabs { css, open_tab }
-import ./helpers { heading, stretched, suspects_shown }
+import ./helpers { heading, measure, open_spacing, stretched, suspects_shown }
 
 with test_tabs
 
 test "a doubled spacing fits nothing, and is mended by counting the missed mark" {
   tab = open_tab("/?answers=repeats")
-  tab.type("Distance, mm", "3770")
-  tab.click("Use this measurement")
+  measure(tab, "3770")
   expect heading(tab) == "Nothing on this machine fits" and suspects_shown(tab).is_empty()
   expect tab.texts(css(".checks h3")) == ["Spacing: 3,770 ± 20 mm", "Rhythm: Evenly spaced"]
   expect tab.texts(css(".answers .to-recheck b")) == ["Evenly spaced", "3,770 ± 20 mm"]
@@ -133,9 +132,8 @@ test "a part that was crossed off for another fault is offered among the recheck
   tab = open_tab("/?answers=unbroken.top.rough.clean-bottom_dryers")
   tab.click("Rhythm: Unbroken")
   tab.click("Evenly spaced")
-  tab.click("Spacing: Not asked")
-  tab.type("Distance, mm", "4,712")
-  tab.click("Use this measurement")
+  open_spacing(tab)
+  measure(tab, "4,712")
   expect heading(tab) == "Nothing on this machine fits"
   expect tab.texts(css(".checks button")) == [
     "Recheck the face",

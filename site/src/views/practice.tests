@@ -1,5 +1,5 @@
 import test_tabs { css, open_tab }
-import ./helpers { cross_off, heading, stretched }
+import ./helpers { cross_off, heading, measure, stretched }
 
 with test_tabs
 
@@ -8,8 +8,7 @@ test "the first strip can be solved from what it shows" {
   tab.click("Try a practice strip")
   expect tab.texts(css(".strip text")) == ["2,830 ± 20 mm"] and tab.count(css(".strip .hole")) == 3
   tab.click("Evenly spaced")
-  tab.type("Distance, mm", "2,830")
-  tab.click("Use this measurement")
+  measure(tab, "2,830")
 
   tab.click("Backlit")
   expect tab.texts(css(".close-up p")) == ["More light comes through."]
@@ -71,9 +70,9 @@ test "nothing that's done in practice changes the real strip's answers" {
   tab.click("Try a practice strip")
   move = each(Move.all)
   for _ in 0..2 {
-    tab.press_in("Can’t tell", "enter")
+    tab.click("Can’t tell")
     match move {
-      :answer => tab.press_in("Can’t tell", "enter")
+      :answer => tab.click("Can’t tell")
       :pick => tab.click(css(".answers li:last-child .entry"))
       :take_back => tab.click("Take one back")
       :start_over => tab.click("Start over")
@@ -84,10 +83,6 @@ test "nothing that's done in practice changes the real strip's answers" {
 
   tab.click("Stop practicing")
   expect tab.address() == "/?answers=unsure-face.repeats.11310-5-4"
-}
-
-test "the first strip says how far off its tape may be" {
-  expect open_tab("/?strip=1").texts(css(".strip text")) == ["2,830 ± 20 mm"]
 }
 
 test "what's printed on a strip, and what's read out, is true of its culprit" {
@@ -107,10 +102,9 @@ test "a practice strip uses the standard machine, and the settings come back aft
   tab.click("Try a practice strip")
   expect not tab.is_visible("Not standard")
   tab.click("Evenly spaced")
-  tab.type("Distance, mm", "2,830")
-  tab.click("Use this measurement")
+  measure(tab, "2,830")
   tab.click("Paler")
-  tab.press_in("The underside", "enter")
+  tab.click("The underside")
   expect tab.is_visible("Solved. It was the smooth roll.")
 
   tab.reload()

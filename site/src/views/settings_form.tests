@@ -1,14 +1,9 @@
 import test_tabs { BrowserTab, css, open_tab }
-import ./helpers { heading, save_entries, save_stretched, stretched, suspects_shown }
+import ./helpers {
+  heading, measure, open_spacing, save_entries, save_stretched, stretched, suspects_shown,
+}
 
 with test_tabs
-
-fn measure(tab: BrowserTab, distance: Str, tolerance: Str) {
-  tab.click(css(".answers li:nth-child(2) .entry"))
-  tab.type("Distance, mm", distance)
-  tab.type("Give or take, mm", tolerance)
-  tab.click("Use this measurement")
-}
 
 test "saving keeps the answers and judges them afresh, and Back undoes it" {
   tab = open_tab("/?answers=repeats.2460-20-1")
@@ -25,12 +20,15 @@ test "a reground roll is found by its new size, until that's put back" {
   tab = open_tab("/?answers=repeats")
   save_entries(tab, [("Smooth roll diameter, mm", "890.0")])
   expect tab.texts(css("#label-smooth_roll span")) == ["2,796 mm round"]
-  measure(tab, "2796", "5")
+  open_spacing(tab)
+  measure(tab, "2796", tolerance: "5")
   expect heading(tab) == "It’s probably the smooth roll"
   expect tab.texts(css(".checks .aside")) == ["Smooth roll · 2,796 mm round"]
-  measure(tab, "2800", "20")
+  open_spacing(tab)
+  measure(tab, "2800", tolerance: "20")
   expect suspects_shown(tab) == ["Grooved roll", "Smooth roll"]
-  measure(tab, "2843", "5")
+  open_spacing(tab)
+  measure(tab, "2843", tolerance: "5")
   expect heading(tab) == "Nothing on this machine fits"
 
   tab.click("Machine settings")

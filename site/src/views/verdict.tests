@@ -1,13 +1,12 @@
 import test_tabs { css, in_row, open_tab }
-import ./helpers { heading, stretched, suspects_shown }
+import ./helpers { heading, measure, stretched, suspects_shown }
 
 with test_tabs
 
 test "a dark mark every 2,830 mm is traced to the dandy roll" {
   tab = open_tab("/")
   tab.click("Evenly spaced")
-  tab.type("Distance, mm", "2830")
-  tab.click("Use this measurement")
+  measure(tab, "2830")
   expect heading(tab) == "How does it look against the light?"
   tab.click("Darker")
   expect heading(tab) == "It’s probably the dandy roll" and suspects_shown(tab) == ["Dandy roll"]
@@ -50,8 +49,7 @@ test "two close sizes aren't called tied before they've been measured" {
   // The couch roll is 3,142 mm round and the suction roll 3,157.
   tab = open_tab("/?answers=repeats.underside.plain.dark.steady.unsure-shape")
   expect heading(tab) == "How far apart are the marks?"
-  tab.type("Distance, mm", "3130")
-  tab.click("Use this measurement")
+  measure(tab, "3130")
   expect heading(tab) == "It’s probably the couch roll"
 }
 
@@ -60,9 +58,7 @@ test "sizes that one gap leaves tied are offered again, and three gaps separate 
   expect tab.texts(css(".checks b")) == ["Couch roll", "Suction roll"]
   expect tab.texts(css(".more button")) == ["Spacing", "Shape"]
   tab.click(css(".more button", text: "Spacing"))
-  tab.type("Distance, mm", "9470")
-  tab.type("Gaps spanned", "3")
-  tab.click("Use this measurement")
+  measure(tab, "9470", gaps: "3")
   expect heading(tab) == "It’s probably the suction roll"
 }
 
@@ -146,7 +142,7 @@ test "a part with two faults has one button, which crosses off both" {
   ]
   tab.click(in_row("Top felt", "Looked, it’s clean"))
   expect tab.texts(css(".checks h3")) == ["Grit lodged in the nap"]
-  tab.press_in("Looked, it’s clean", "enter")
+  tab.click("Looked, it’s clean")
   expect heading(tab) == "Nothing on this machine fits"
 }
 
@@ -163,8 +159,7 @@ test "the top dryers are named for a mark underneath, and the bottom dryers for 
   )
   tab = open_tab("/")
   tab.click("Evenly spaced")
-  tab.type("Distance, mm", "4,712")
-  tab.click("Use this measurement")
+  measure(tab, "4,712")
   tab.click(face)
   expect heading(tab) == "It’s probably the {named}"
   expect tab.texts(css("#label-{faded}.out span")) == [reason]
