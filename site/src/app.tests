@@ -2,7 +2,7 @@ import test_tabs { BrowserTab, css, open_tab, wait }
 import ./rules/faults { faults_of }
 import ./rules/machine { Part, Section }
 import ./rules/settings { standard }
-import ./views/helpers { measure, save_entries, save_stretched, use_saved }
+import ./views/helpers { measure, save_entries, save_example_settings, use_saved }
 
 with test_tabs
 
@@ -52,7 +52,7 @@ test "a phone's first screen shows a whole choice" {
 }
 
 test "on a phone, the notice about saved settings leaves room for a choice, and stays in sight" {
-  save_stretched(open_tab("/"))
+  save_example_settings(open_tab("/"))
   tab = open_tab("/?utm_source=x")
   tab.resize(390, 844)
   choice = tab.bounding_box("Evenly spaced")
@@ -66,7 +66,7 @@ test "on a phone, the notice about saved settings leaves room for a choice, and 
 }
 
 test "the settings fit a phone, with Save in sight" {
-  if each(false, true) { save_stretched(open_tab("/")) }
+  if each(false, true) { save_example_settings(open_tab("/")) }
   tab = open_tab("/?settings=standard")
   tab.resize(340, 700)
   tab.click("Machine settings")
@@ -190,7 +190,7 @@ test "in a narrow window, every control is in sight when the keyboard reaches it
     ("/?answers=repeats.3770-20-1.hole.clean-calender_roll", 630, 560),
     ("/?answers=repeats&ask=face&strip=1", 390, 560),
   )
-  save_stretched(open_tab("/"))
+  save_example_settings(open_tab("/"))
   tab = open_tab(address)
   tab.resize(width, height)
   (first, last) = (css(".tools button:first-child"), "Start over")

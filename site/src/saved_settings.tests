@@ -1,8 +1,9 @@
 // These tests cover the saved settings, and how they're kept apart from a link's and another tab's.
 import random
 import test_tabs { BrowserTab, css, open_tab }
+import ./rules/example { example_link }
 import ./views/helpers {
-  cross_off, heading, measure, save_entries, save_stretched, says_saved_are_unused, stretched,
+  cross_off, heading, measure, save_entries, save_example_settings, says_saved_are_unused,
   suspects_shown, use_saved, warns_of_replacing,
 }
 
@@ -10,7 +11,7 @@ with test_tabs
 
 test "a link is judged by its own settings, and the bare address by those last saved" {
   sender = open_tab("/?answers=repeats.2460-20-1")
-  save_stretched(sender)
+  save_example_settings(sender)
   tab = open_tab("/", browser: "phone")
   save_entries(tab, [("Smooth roll size, mm", "2796")])
 
@@ -26,7 +27,7 @@ test "a link is judged by its own settings, and the bare address by those last s
 }
 
 test "a standard link stays standard when its answers go, whatever is saved" {
-  save_stretched(open_tab("/"))
+  save_example_settings(open_tab("/"))
   (link, button) = each(
     ("/?answers=repeats", "Start over"),
     ("/?answers=repeats", "Take one back"),
@@ -36,7 +37,7 @@ test "a standard link stays standard when its answers go, whatever is saved" {
   tab.click(button)
   tab.reload()
   expect not tab.is_visible("Not standard") and tab.count(css(".damaged")) == 0
-  expect open_tab("/").address() == "/?{stretched}"
+  expect open_tab("/").address() == "/?settings={example_link}"
 }
 
 fn open_with_reground_roll() -> BrowserTab {
@@ -183,12 +184,13 @@ test "however he gets there, he's told just when his saved settings aren't the o
 test "two tabs keep their own settings, and the later save stands" {
   (first, second) = (open_tab("/"), open_tab("/"))
   second.click("Machine settings")
-  save_stretched(first)
+  save_example_settings(first)
   expect first.is_visible("Not standard") and second.address() == "/"
   expect says_saved_are_unused(second) and warns_of_replacing(second)
   second.type("Wire size, mm", "14000")
   second.click("Save")
-  expect first.address() == "/?{stretched}" and open_tab("/").address() == "/?settings=wire-14000"
+  expect first.address() == "/?settings={example_link}"
+    and open_tab("/").address() == "/?settings=wire-14000"
 }
 
 test "a refused form isn't saved, and a return to standard is" {
@@ -204,7 +206,7 @@ test "a refused form isn't saved, and a return to standard is" {
 test "settings apply even if the browser can't save them" {
   tab = open_tab("/?answers=repeats.2460-20-1")
   tab.set_storage_full(true)
-  save_stretched(tab)
+  save_example_settings(tab)
   expect heading(tab) == "It’s probably the breast roll"
 }
 

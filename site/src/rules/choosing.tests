@@ -1,5 +1,5 @@
+import ./example { example_settings }
 import ./faults { faults_under, known_faults }
-import ./helpers { stretching }
 import ./recheck { rechecks }
 import ./settings { Setting, Settings }
 import ./suspects { remaining }
@@ -64,7 +64,7 @@ test "the tape is taken to read a range's middle, or 20 mm outside either end" {
   // The top felt's range is 21,440 to 21,548, and the bottom felt's 21,380 to 21,487. Of 21,420,
   // 21,494 and 21,568 only the last clears the other felt, and of 21,360, 21,433 and 21,507 only
   // the first.
-  felts = remaining(faults_under(stretching), [:saw(:repeats), usual_reading(21_460)])
+  felts = remaining(faults_under(example_settings), [:saw(:repeats), usual_reading(21_460)])
   expect likely_answers(felts[1], :spacing)
     == [usual_reading(21_360), usual_reading(21_433), usual_reading(21_507)]
   expect average_ruled_out(:spacing, felts).is_near(1.0 / 3.0, 0.000001)
@@ -72,7 +72,7 @@ test "the tape is taken to read a range's middle, or 20 mm outside either end" {
 
 test "the spacing is still offered while a suspect doesn't repeat" {
   notes = Notes.of([usual_reading(21_460)])
-  suspects = remaining(faults_under(stretching), notes.answers)
+  suspects = remaining(faults_under(example_settings), notes.answers)
   expect tiebreakers(suspects, notes) == [:spacing] and not needs_narrower_stretch(suspects, notes)
 }
 

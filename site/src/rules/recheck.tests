@@ -1,9 +1,8 @@
+import ./example { example_settings }
 import ./faults { faults_under, known_faults }
-import ./helpers { stretching }
+import ./helpers { measured }
 import ./notes { Notes }
 import ./questions { Sign }
-
-fn measured(distance_mm: u16) -> Answer { :measured(Reading { distance_mm }) }
 
 test "a spacing that matches no part is the first to recheck, and then the rhythm" {
   answers = [measured(9_000), Answer.saw(:repeats), Answer.saw(:dent)]
@@ -38,7 +37,7 @@ test "a lone wrong sign is offered, and withdrawing it brings the culprit back" 
   culprit = each(known_faults)
   var truth = Notes()
   for sign in culprit.signs { truth.record(:saw(sign)) }
-  if culprit.spacing() is some(range) { truth.record(measured(u16(range.low_mm))) }
+  if culprit.spacing() is some(range) { truth.record(measured(range.low_mm)) }
 
   for sign in Sign.all.filter(it => not culprit.signs.has(it)) {
     answers = truth.after(:saw(sign)).answers
@@ -66,6 +65,6 @@ test "one faint mark in five suggests one more gap" {
 test "a miscount is judged by the ranges" {
   reading = Reading { distance_mm: 4_920 }
   expect miscounts(reading, known_faults) == []
-  expect miscounts(reading, faults_under(stretching))
+  expect miscounts(reading, faults_under(example_settings))
     == [Miscount { gaps: 2, parts: [:breast_roll] }]
 }

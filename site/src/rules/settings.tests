@@ -1,12 +1,12 @@
-import ./helpers { stretching }
+import ./example { example_settings }
 
 test "a range takes its own section's stretch, and is rounded outward" {
-  expect stretching.range(:breast_roll) == Range { low_mm: 2_447, high_mm: 2_472 }
-  expect stretching.range(:bottom_felt) == Range { low_mm: 9_595, high_mm: 9_690 }
-  expect stretching.range(:top_dryer_felt) == Range { low_mm: 21_440, high_mm: 21_548 }
-  expect stretching.range(:bottom_dryer_felt) == Range { low_mm: 21_380, high_mm: 21_487 }
-  expect stretching.range(:king_roll) == Range { low_mm: 2_419, high_mm: 2_419 }
-  expect stretching.range(:headbox) is none
+  expect example_settings.range(:breast_roll) == Range { low_mm: 2_447, high_mm: 2_472 }
+  expect example_settings.range(:bottom_felt) == Range { low_mm: 9_595, high_mm: 9_690 }
+  expect example_settings.range(:top_dryer_felt) == Range { low_mm: 21_440, high_mm: 21_548 }
+  expect example_settings.range(:bottom_dryer_felt) == Range { low_mm: 21_380, high_mm: 21_487 }
+  expect example_settings.range(:king_roll) == Range { low_mm: 2_419, high_mm: 2_419 }
+  expect example_settings.range(:headbox) is none
 }
 
 test "a sheet may shrink" {

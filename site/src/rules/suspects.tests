@@ -1,13 +1,10 @@
+import ./example { example_settings }
 import ./faults { known_faults }
-import ./helpers { stretching }
+import ./helpers { measured }
 import ./questions { Question }
 import ./settings { standard }
 
 fn parts_after(answers: [Answer]) -> List<Part> { parts_of(remaining(known_faults, answers)) }
-
-fn measured(distance_mm: u16, tolerance_mm: u8) -> Answer {
-  :measured(Reading { distance_mm, tolerance_mm })
-}
 
 test "someone who can't tell anything is left with every fault" {
   answers = Question.all.map(question => Answer.cant_tell(question))
@@ -15,15 +12,18 @@ test "someone who can't tell anything is left with every fault" {
 }
 
 test "an exact match stays tied with the other sizes in its tolerance" {
-  expect parts_after([:saw(:repeats), measured(2_827, 20)])
+  expect parts_after([:saw(:repeats), measured(2_827, tolerance_mm: 20)])
     == [:dandy_roll, :grooved_roll, :smooth_roll]
-  expect parts_after([:saw(:repeats), measured(2_827, 15)]) == [:dandy_roll, :grooved_roll]
-  expect parts_after([:saw(:repeats), measured(2_827, 14)]) == [:dandy_roll]
+  expect parts_after([:saw(:repeats), measured(2_827, tolerance_mm: 15)])
+    == [:dandy_roll, :grooved_roll]
+  expect parts_after([:saw(:repeats), measured(2_827, tolerance_mm: 14)]) == [:dandy_roll]
 }
 
 test "twin rolls are tied at any tolerance, until the face separates them" {
-  expect parts_after([:saw(:repeats), measured(2_513, 0)]) == [:top_size_roll, :bottom_size_roll]
-  expect parts_after([:saw(:repeats), measured(2_513, 0), :saw(:underside)]) == [:bottom_size_roll]
+  expect parts_after([:saw(:repeats), measured(2_513, tolerance_mm: 0)])
+    == [:top_size_roll, :bottom_size_roll]
+  expect parts_after([:saw(:repeats), measured(2_513, tolerance_mm: 0), :saw(:underside)])
+    == [:bottom_size_roll]
 }
 
 test "one fault has to fit all of the answers" {
@@ -48,7 +48,7 @@ test "a measurement fits a range up to the very end of its tolerance" {
     (9_909, 4, ""),
   )
   answers: List<Answer> = [:saw(:repeats), :measured(Reading { distance_mm, gaps })]
-  parts = parts_of(remaining(faults_under(stretching), answers))
+  parts = parts_of(remaining(faults_under(example_settings), answers))
   expect parts.map(part => "{part.name}").join(" ") == kept
 }
 

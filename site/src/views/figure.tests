@@ -1,5 +1,5 @@
 import test_tabs { css, open_tab }
-import ./helpers { stretched }
+import ../rules/example { example_link }
 
 with test_tabs
 
@@ -112,7 +112,7 @@ test "a label gives the size that's set, and the drawing keeps its shape" {
 }
 
 test "a part that the spacing rules out gives its range" {
-  tab = open_tab("/?answers=repeats.2426-20-1&{stretched}")
+  tab = open_tab("/?answers=repeats.2426-20-1&settings={example_link}")
   expect tab.texts(css("#label-dandy_roll span")) == ["Too big: 2,897 to 2,926 mm"]
 
   // The roll itself is smaller than the reading.

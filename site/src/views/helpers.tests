@@ -1,5 +1,7 @@
 import test_tabs { BrowserTab, css }
+import ../rules/example { example_settings }
 import ../rules/machine { Part }
+import ../rules/settings { percent }
 
 // The parts that the drawing labels as suspects, in alphabetical order.
 pub fn suspects_shown(tab: BrowserTab) -> List<Text> {
@@ -28,9 +30,6 @@ pub fn cross_off(tab: BrowserTab, part: Part) {
   tab.click(css("dialog button", text: "Looked, it’s clean"))
 }
 
-// This is the part of an address that gives the standard sizes a sheet that stretches.
-pub const stretched = "settings=forming-25_35.pressing-10_20.drying-0_5"
-
 // Opens the settings, types each entry in the field with its label, and presses Save.
 pub fn save_entries(tab: BrowserTab, entries: [(Str, Str)]) {
   tab.click("Machine settings")
@@ -38,14 +37,16 @@ pub fn save_entries(tab: BrowserTab, entries: [(Str, Str)]) {
   tab.click("Save")
 }
 
-pub fn save_stretched(tab: BrowserTab) {
-  save_entries(tab, [
-    ("Forming least stretch, %", "2.5"),
-    ("Forming most stretch, %", "3.5"),
-    ("Pressing least stretch, %", "1.0"),
-    ("Pressing most stretch, %", "2.0"),
-    ("Drying most stretch, %", "0.5"),
-  ])
+// Types the example's stretch into the form, and saves it. The other fields stay as they are.
+pub fn save_example_settings(tab: BrowserTab) {
+  tab.click("Machine settings")
+  for change in example_settings.changes() {
+    :stretch(section, stretch) = change else panic("the example has only stretches")
+    tab.type("{section.label} least stretch, %", "{percent(stretch.least)}")
+    tab.type("{section.label} most stretch, %", "{percent(stretch.most)}")
+  }
+
+  tab.click("Save")
 }
 
 pub const use_saved = "Use my saved settings"

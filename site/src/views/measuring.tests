@@ -1,7 +1,7 @@
 import test_tabs { BrowserTab, css, open_tab }
+import ../rules/example { example_link }
 import ./helpers {
-  cross_off, heading, measure, open_spacing, save_entries, stretched, suspects_shown, type_reading,
-  use_saved,
+  cross_off, heading, measure, open_spacing, save_entries, suspects_shown, type_reading, use_saved,
 }
 
 with test_tabs
@@ -263,7 +263,7 @@ test "the gauge draws a range, and counts from its nearer end" {
     ("9909", "4", "21 mm under", "M-100 17l-5-4 5-4H-35.0v8z"),
     ("9788", "4", "Fits", "M0.0 17v-8H100l5 4-5 4z"),
   )
-  tab = open_tab("/?answers=repeats&{stretched}")
+  tab = open_tab("/?answers=repeats&settings={example_link}")
   type_reading(tab, distance, gaps: gaps)
   expect tab.texts(css(".gauge li:has(.range) b")) == ["Breast roll"]
   expect tab.texts(css(".gauge li:has(.range) span")) == [verdict]

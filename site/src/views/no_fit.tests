@@ -1,5 +1,6 @@
 import test_tabs { css, open_tab }
-import ./helpers { heading, measure, open_spacing, stretched, suspects_shown }
+import ../rules/example { example_link }
+import ./helpers { heading, measure, open_spacing, suspects_shown }
 
 with test_tabs
 
@@ -82,12 +83,12 @@ test "a miscount isn't suggested for a part that the other answers rule out" {
 }
 
 test "rechecks and miscounts follow the ranges" {
-  tab = open_tab("/?answers=repeats.4920-20-1&{stretched}")
+  tab = open_tab("/?answers=repeats.4920-20-1&settings={example_link}")
   expect heading(tab) == "Nothing on this machine fits"
   expect tab.texts(css(".miscount"))
     == ["Did you miss a faint mark? As 2 gaps, that distance fits the breast roll."]
 
-  tab.visit("/?answers=repeats.2460-20-1.hole&{stretched}")
+  tab.visit("/?answers=repeats.2460-20-1.hole&settings={example_link}")
   expect tab.texts(css(".checks h3"))[0] == "Shape: A hole"
   expect tab.texts(css(".revived"))[0] == "Without this answer, the breast roll would fit."
 }

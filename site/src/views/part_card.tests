@@ -1,5 +1,6 @@
 import test_tabs { css, open_tab }
-import ./helpers { cross_off, heading, stretched, suspects_shown }
+import ../rules/example { example_link }
+import ./helpers { cross_off, heading, suspects_shown }
 
 with test_tabs
 
@@ -37,7 +38,7 @@ test "looking at a part doesn't lose a half-typed measurement" {
 }
 
 test "a part's card shows its size and its range" {
-  tab = open_tab("/?answers=repeats.2460-20-1&{stretched}")
+  tab = open_tab("/?answers=repeats.2460-20-1&settings={example_link}")
   tab.click(css("#label-breast_roll"))
   expect tab.is_visible("Forming · 2,388 mm round")
   expect tab.is_visible("Marks come 2,447 to 2,472 mm apart, with 2.5% to 3.5% stretch.")
@@ -55,7 +56,7 @@ test "a card words a single stretch, and none" {
 }
 
 test "on a phone, a long range leaves Close beside the heading" {
-  tab = open_tab("/?{stretched}")
+  tab = open_tab("/?settings={example_link}")
   tab.resize(390, 844)
   tab.click(css("#label-wire"))
   expect tab.bounding_box("Close").y < tab.bounding_box(css("dialog h2")).y

@@ -1,5 +1,6 @@
 import test_tabs { css, open_tab }
-import ./helpers { cross_off, heading, measure, stretched }
+import ../rules/example { example_link }
+import ./helpers { cross_off, heading, measure }
 
 with test_tabs
 
@@ -98,7 +99,7 @@ test "what's printed on a strip, and what's read out, is true of its culprit" {
 }
 
 test "a practice strip uses the standard machine, and the settings come back afterwards" {
-  tab = open_tab("/?answers=repeats.2460-20-1&{stretched}")
+  tab = open_tab("/?answers=repeats.2460-20-1&settings={example_link}")
   tab.click("Try a practice strip")
   expect not tab.is_visible("Not standard")
   tab.click("Evenly spaced")
@@ -111,7 +112,7 @@ test "a practice strip uses the standard machine, and the settings come back aft
   tab.click("Stop practicing")
   expect heading(tab) == "It’s probably the breast roll" and tab.is_visible("Not standard")
   tab.click("Start over")
-  expect tab.address() == "/?{stretched}"
+  expect tab.address() == "/?settings={example_link}"
 }
 
 test "a strip isn't solved while its culprit is crossed off" {

@@ -1,6 +1,7 @@
 import test_tabs { BrowserTab, css, open_tab }
+import ../rules/example { example_link }
 import ./helpers {
-  heading, measure, open_spacing, save_entries, save_stretched, stretched, suspects_shown,
+  heading, measure, open_spacing, save_entries, save_example_settings, suspects_shown,
 }
 
 with test_tabs
@@ -8,9 +9,9 @@ with test_tabs
 test "saving keeps the answers and judges them afresh, and Back undoes it" {
   tab = open_tab("/?answers=repeats.2460-20-1")
   expect heading(tab) == "Nothing on this machine fits"
-  save_stretched(tab)
+  save_example_settings(tab)
   expect heading(tab) == "It’s probably the breast roll" and tab.count(css("dialog")) == 0
-  expect tab.address() == "/?answers=repeats.2460-20-1&{stretched}"
+  expect tab.address() == "/?answers=repeats.2460-20-1&settings={example_link}"
   expect tab.is_focused(css("#stage"))
   tab.back()
   expect heading(tab) == "Nothing on this machine fits"
@@ -113,7 +114,7 @@ test "one setting or all can be put back, and Cancel saves neither" {
 test "saving keeps a picked question and a typed measurement" {
   tab = open_tab("/?answers=repeats.2830-20-1&ask=spacing")
   tab.type("Distance, mm", "2460")
-  save_stretched(tab)
+  save_example_settings(tab)
   if each(false, true) { tab.reload() }
   expect tab.value("Distance, mm") == "2460" and tab.texts(css(".gauge .fits b")) == ["Breast roll"]
 }
@@ -121,7 +122,7 @@ test "saving keeps a picked question and a typed measurement" {
 test "settings that are saved during practice wait for the real strip" {
   tab = open_tab("/?answers=repeats.2460-20-1&settings=wire-14000")
   tab.click("Try a practice strip")
-  save_stretched(tab)
+  save_example_settings(tab)
   expect tab.is_visible("Practice strip 1 of 6") and not tab.is_visible("Not standard")
   tab.click("Stop practicing")
   expect heading(tab) == "It’s probably the breast roll" and tab.address().contains("wire-14000")

@@ -1,5 +1,6 @@
 import test_tabs { css, in_row, open_tab }
-import ./helpers { heading, measure, stretched, suspects_shown }
+import ../rules/example { example_link }
+import ./helpers { heading, measure, suspects_shown }
 
 with test_tabs
 
@@ -94,7 +95,7 @@ test "can't tell is offered again if it could separate the last part's faults, a
 }
 
 test "a tie inside every range offers to narrow the stretch, which can break it" {
-  tab = open_tab("/?answers=repeats.21460-20-1.unsure-face&{stretched}")
+  tab = open_tab("/?answers=repeats.21460-20-1.unsure-face&settings={example_link}")
   expect tab.texts(css(".checks b")) == ["Top dryer felt", "Bottom dryer felt"]
   expect tab.texts(css(".more button")) == ["Face", "Narrow the stretch"]
   expect tab.has_text(css("#stage"), "A better tape can’t help")
@@ -113,12 +114,12 @@ test "the spacing is offered once the tolerance reaches outside a range" {
     ("42920-40-2", "Face, Narrow the stretch"),
     ("42920-41-2", "Spacing, Face"),
   )
-  tab = open_tab("/?answers=repeats.{reading}.unsure-face&{stretched}")
+  tab = open_tab("/?answers=repeats.{reading}.unsure-face&settings={example_link}")
   expect tab.texts(css(".more button")).join(", ") == offered
 }
 
 test "twins share a range, so no stretch could separate them" {
-  tab = open_tab("/?answers=repeats.4724-5-1.unsure-face&{stretched}")
+  tab = open_tab("/?answers=repeats.4724-5-1.unsure-face&settings={example_link}")
   expect tab.texts(css(".more button")) == ["Face"]
 }
 
