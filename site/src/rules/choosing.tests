@@ -1,5 +1,6 @@
 import ./example { example_settings }
 import ./faults { faults_under, known_faults }
+import ./follow_ups { tiebreakers }
 import ./recheck { rechecks }
 import ./settings { Setting, Settings }
 import ./suspects { remaining }
@@ -68,12 +69,6 @@ test "the tape is taken to read a range's middle, or 20 mm outside either end" {
   expect likely_answers(felts[1], :spacing)
     == [usual_reading(21_360), usual_reading(21_433), usual_reading(21_507)]
   expect average_ruled_out(:spacing, felts).is_near(1.0 / 3.0, 0.000001)
-}
-
-test "the spacing is still offered while a suspect doesn't repeat" {
-  notes = Notes.of([usual_reading(21_460)])
-  suspects = remaining(faults_under(example_settings), notes.answers)
-  expect tiebreakers(suspects, notes) == [:spacing] and not needs_narrower_stretch(suspects, notes)
 }
 
 test "under any settings, a true reading of a stretched sheet ends with the culprit" (

@@ -1,6 +1,6 @@
 // Where to look, once there's nothing left to ask.
 import ../inquiry
-import ../rules/choosing
+import ../rules/follow_ups
 import ../rules/machine { Part }
 import ../rules/questions { Question }
 import ../words
@@ -14,7 +14,7 @@ pub view Verdict() {
 }
 
 view Found(part: Part) {
-  live confirmations = choosing.confirmations(inquiry.suspects, inquiry.notes)
+  live confirmations = follow_ups.confirmations(inquiry.suspects, inquiry.notes)
 
   <p class="kicker">"Where to look"</p>
   <h2>"It’s probably the " <em>{words.name(part)}</em></h2>
@@ -28,7 +28,7 @@ view Found(part: Part) {
 }
 
 view Tied() {
-  live tiebreakers = choosing.tiebreakers(inquiry.suspects, inquiry.notes)
+  live tiebreakers = follow_ups.tiebreakers(inquiry.suspects, inquiry.notes)
 
   <p class="kicker">"Where to look"</p>
   <h2><em>{words.parts(inquiry.suspect_parts.size)}</em> " are tied"</h2>
@@ -45,7 +45,7 @@ view Tied() {
   } else {
     <MoreQuestions lead="To break the tie, look closer at" questions={@tiebreakers}/>
   }
-  if choosing.needs_narrower_stretch(inquiry.suspects, inquiry.notes) {
+  if follow_ups.needs_narrower_stretch(inquiry.suspects, inquiry.notes) {
     <p class="more">
       <span>
         "A better tape can’t help, since your measurement lies inside every suspect’s range."
