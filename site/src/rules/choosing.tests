@@ -86,7 +86,7 @@ test "under any settings, a true reading of a stretched sheet ends with the culp
 
   var notes = Notes()
   while next_question(remaining(all, notes.answers), notes) is some(question) {
-    notes.record(
+    notes = notes.after(
       if question != :spacing {
         :saw(culprit.signs_for(question)[0])
       } else if culprit.signs.has(:unbroken) {

@@ -72,8 +72,7 @@ proof fn words_read_back(words: [Text], answers: [Answer]) {
 }
 
 test "any notes read back as they were written" (answers: List<Answer>) {
-  var notes = Notes()
-  for answer in answers { notes.record(answer) }
+  notes = Notes.of(answers)
   expect read(write(notes)) == notes
 }
 

@@ -17,7 +17,7 @@ pub fn Notes.of(answers: [Answer]) -> Notes {
   claim if repeats_no_subject(answers) { result.answers == answers }
 
   var notes = Notes()
-  for answer in answers { notes.record(answer) }
+  for answer in answers { notes = notes.after(answer) }
 
   notes
 }
@@ -43,25 +43,24 @@ pub fn Notes.reading(self) -> Reading? {
   if @answer_to(:spacing) is some(:measured(reading)) { reading } else { none }
 }
 
-// Adds an answer, in place of any earlier one on its subject.
-pub fn Notes.record(edit self, answer: Answer) {
-  claim @answers.last() == answer
-  claim @answers == (old @answers).filter(other => other.subject() != answer.subject()) + [answer]
-  claim every other in @answers { other == answer or (old @answers).has(other) }
-  claim every other in old @answers { other.subject() == answer.subject() or @answers.has(other) }
+// The notes with this answer, which comes last, in place of any earlier one on its subject.
+pub fn Notes.after(take self, answer: Answer) -> Notes {
+  claim result.answers == @answers.filter(other => other.subject() != answer.subject()) + [answer]
 
-  @withdraw(answer.subject())
-  @answers.push(answer)
+  var changed = @without(answer.subject())
+  changed.answers.push(answer)
+  changed
 }
 
-pub fn Notes.withdraw(edit self, subject: Subject) {
-  claim @answers == (old @answers).filter(answer => answer.subject() != subject)
-  claim every answer in @answers { answer.subject() != subject and (old @answers).has(answer) }
-  claim every answer in old @answers { answer.subject() == subject or @answers.has(answer) }
+// The notes with no answer on this subject.
+pub fn Notes.without(take self, subject: Subject) -> Notes {
+  claim result.answers == @answers.filter(answer => answer.subject() != subject)
 
   if @answers.find_where(answer => answer.subject() == subject) is some(at) {
     _ = @answers.remove(at)
   }
+
+  self
 }
 
 // "Can't tell" loses no suspect even when it replaces an earlier answer.
@@ -127,29 +126,6 @@ pub proof fn a_withdrawn_crossing_off_leaves_no_trace(
   }
 }
 
-// The notes as they would be with this answer.
-pub fn Notes.after(self, answer: Answer) -> Notes {
-  claim every other: Answer {
-    result.answers.has(other)
-      == (other == answer or (@answers.has(other) and other.subject() != answer.subject()))
-  }
-
-  var changed = self
-  changed.record(answer)
-  changed
-}
-
-// The notes as they would be with no answer on this subject.
-pub fn Notes.without(self, subject: Subject) -> Notes {
-  claim every other: Answer {
-    result.answers.has(other) == (@answers.has(other) and other.subject() != subject)
-  }
-
-  var rest = self
-  rest.withdraw(subject)
-  rest
-}
-
 test "a second answer to a question replaces the first" {
   notes = Notes().after(:saw(:hole)).after(:saw(:top)).after(:saw(:dent))
   expect notes.answers == [:saw(:top), :saw(:dent)]
@@ -159,14 +135,14 @@ test "a second answer to a question replaces the first" {
 
 test "withdrawing an answer leaves the others in order" {
   var notes = Notes().after(:saw(:hole)).after(:saw(:top)).after(:cant_tell(:light))
-  notes.withdraw(:question(:shape))
-  notes.withdraw(:question(:shape))
+  notes = notes.without(:question(:shape))
+  notes = notes.without(:question(:shape))
   expect notes.answers == [:saw(:top), :cant_tell(:light)]
 }
 
 test "each part is crossed off once, and is withdrawn alone" {
   var notes = Notes.of([:clean(:wire), :saw(:hole), :clean(:headbox), :clean(:wire), :saw(:dent)])
   expect notes.answers == [:clean(:headbox), :clean(:wire), :saw(:dent)]
-  notes.withdraw(:part(:wire))
+  notes = notes.without(:part(:wire))
   expect notes.answers == [:clean(:headbox), :saw(:dent)]
 }

@@ -36,8 +36,8 @@ test "two answers are rechecked together when neither would do alone" {
 test "a lone wrong sign is offered, and withdrawing it brings the culprit back" {
   culprit = each(known_faults)
   var truth = Notes()
-  for sign in culprit.signs { truth.record(:saw(sign)) }
-  if culprit.spacing() is some(range) { truth.record(measured(range.low_mm)) }
+  for sign in culprit.signs { truth = truth.after(:saw(sign)) }
+  if culprit.spacing() is some(range) { truth = truth.after(measured(range.low_mm)) }
 
   for sign in Sign.all.filter(it => not culprit.signs.has(it)) {
     answers = truth.after(:saw(sign)).answers

@@ -6,7 +6,7 @@ test "reading a sample truly leads to its culprit alone" {
   sample = each(all)
   var notes = Notes()
   while next_question(remaining(known_faults, notes.answers), notes) is some(question) {
-    notes.record(match (question, sample.tape) {
+    notes = notes.after(match (question, sample.tape) {
       (:spacing, some(tape)) => :measured(tape)
       else => :saw(sample.sign(question))
     })
