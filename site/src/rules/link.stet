@@ -1,5 +1,6 @@
 // The notes as they're kept in the page's address, such as
 // "repeats.2830-20-1.unsure-face.clean-wire".
+import ./link_words { is_in_a_word, words_read_back, words_split_back }
 import ./machine { Part }
 import ./notes { Notes }
 import ./questions { Answer, Distance, Gaps, Question, Reading, Sign, Tolerance }
@@ -11,13 +12,10 @@ pub fn write(notes: Notes) -> Text {
   words = notes.answers.map(write_answer)
   text = words.join(".")
   proof words_split_back(words)
-  proof words_read_back(words, notes.answers)
+  proof words_read_back(words, notes.answers, word => read_answer(word))
   prove answers_in(text) == notes.answers
   text
 }
-
-// An address carries these as they are, so nothing has to be escaped.
-spec fn is_in_a_word(byte: u8) -> Bool { byte is 'a'..='z' | '0'..='9' | '-' | '_' }
 
 fn write_answer(answer: Answer) -> Text {
   claim read_answer(result) == answer
@@ -52,23 +50,6 @@ fn read_answer(word: Str) -> Answer? {
     tolerance_mm: try Tolerance.of(try tolerance.to_int()),
     gaps: try Gaps.of(try gaps.to_int()),
   })
-}
-
-pub proof fn words_split_back(words: [Text]) {
-  require every word in words { not word.has('.') }
-  claim words.size == 0 or words.join(".").parts('.') == words
-
-  if words.size > 1 { words_split_back(words[..words.size - 1]) }
-}
-
-proof fn words_read_back(words: [Text], answers: [Answer]) {
-  require words.size == answers.size
-  require every at in 0..words.size { read_answer(words[at]) == answers[at] }
-  claim words.filter_map(word => read_answer(word)) == answers
-
-  if words.size > 0 {
-    words_read_back(words[..words.size - 1], answers[..answers.size - 1])
-  }
 }
 
 test "any notes read back as they were written" (answers: List<Answer>) {

@@ -1,6 +1,6 @@
 // The settings as they're kept in the page's address, such as "smooth_roll-2796.forming-25_35".
 // Only those that aren't standard are written, and a stretch is in tenths of a percent.
-import ./link
+import ./link_words { is_in_a_word, words_read_back, words_split_back }
 import ./machine { Part, Section }
 import ./settings { Setting, Settings, Stretch, Tenths, Turn, changes_are_enough }
 
@@ -19,16 +19,13 @@ pub fn write(settings: Settings) -> Text {
   if settings.is_standard() { return "standard" }
   changes = settings.changes()
   words = changes.map(write_setting)
-  proof link.words_split_back(words)
-  proof words_read_back(words, changes)
+  proof words_split_back(words)
+  proof words_read_back(words, changes, word => read_setting(word))
   text = words.join(".")
   prove identical(read(text).settings, Settings.of(changes))
   proof changes_are_enough(settings)
   text
 }
-
-// An address carries these as they are, so nothing has to be escaped.
-spec fn is_in_a_word(byte: u8) -> Bool { byte is 'a'..='z' | '0'..='9' | '-' | '_' }
 
 fn write_setting(setting: Setting) -> Text {
   claim read_setting(result) == setting or (setting is :size(part, _) and part.turn_mm is none)
@@ -65,16 +62,6 @@ fn read_setting(word: Str) -> Setting? {
   (least, most) = (try Tenths.of(try first.to_int()), try Tenths.of(try second.to_int()))
   if least > most { return none }
   Setting.stretch(try Section.from_name(name), Stretch { least, most })
-}
-
-proof fn words_read_back(words: [Text], changes: [Setting]) {
-  require words.size == changes.size
-  require every at in 0..words.size { read_setting(words[at]) == changes[at] }
-  claim words.filter_map(word => read_setting(word)) == changes
-
-  if words.size > 0 {
-    words_read_back(words[..words.size - 1], changes[..changes.size - 1])
-  }
 }
 
 test "any settings read back as they were written" (chosen: [Setting]) {
