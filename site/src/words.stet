@@ -155,11 +155,18 @@ table fragment(sign: Sign) -> Text {
   :wanders   => "wander sideways"
 }
 
-// Why these faults, which are all one part's, don't fit an answer. It says what they'd show
-// instead.
+// Why these faults, which are all one part's, don't fit an answer. Against a sign or a measurement,
+// it says what they'd show instead.
 pub fn reason(faults: [Fault], answer: Answer, settings: Settings) -> Text {
-  if answer is :measured(tape) { return spacing_reason(faults, tape, settings) }
-  question = answer.question() else return "Looked at: clean"
+  match answer {
+    :saw(sign) => sign_reason(faults, sign.question)
+    :measured(tape) => spacing_reason(faults, tape, settings)
+    :clean(_) => "Looked at: clean"
+    :cant_tell(_) => panic("can't tell rules nothing out")
+  }
+}
+
+fn sign_reason(faults: [Fault], question: Question) -> Text {
   signs = question.signs().filter(sign => faults.any(fault => fault.signs.has(sign)))
   instead = listed(signs.map(fragment), "or")
   match question {

@@ -52,23 +52,21 @@ view Recheck(recheck: [Answer], is_first: Bool) {
   </li>
 }
 
+// A question is opened again, and a crossing-off is withdrawn.
 view RecheckButton(subject: Subject, is_first: Bool) {
-  match subject {
-    :question(question) => <button
-      class="small"
-      class.primary={is_first}
-      on.click={inquiry.pick(question)}
-    >
-      "Recheck the {words.topic(question).lower_ascii()}"
-    </button>
-    :part(part) => <button
-      class="small"
-      class.primary={is_first}
-      on.click={inquiry.withdraw(subject)}
-    >
-      "Suspect the {words.name(part)} again"
-    </button>
-  }
+  <button
+    class="small"
+    class.primary={is_first}
+    on.click={match subject {
+      :question(question) => inquiry.pick(question)
+      :part(_) => inquiry.withdraw(subject)
+    }}
+  >
+    match subject {
+      :question(question) => "Recheck the {words.topic(question).lower_ascii()}"
+      :part(part) => "Suspect the {words.name(part)} again"
+    }
+  </button>
 }
 
 view TapeHints(reading: Reading, faults: [Fault]) {
