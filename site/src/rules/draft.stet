@@ -1,7 +1,10 @@
 // Settings as they're typed, before they're saved.
 import math
 import ./machine { Part, Section }
-import ./settings { OnePlace, Setting, Settings, Stretch, Tenths, Turn, percent }
+import ./settings {
+  OnePlace, Setting, Settings, Stretch, Tenths, Turn, max_tenths, max_turn_mm, min_tenths,
+  min_turn_mm, percent,
+}
 
 // A comma parts the thousands if it stands where they do, and is otherwise a decimal mark. A figure
 // that begins with 0 has no thousands. So neither "0,5" nor "0,005" is read as 5.
@@ -36,6 +39,24 @@ pub fn SizeEntry.diameter_text(self) -> Text {
   }
 }
 
+// What to tell someone whose figure makes no size.
+pub fn SizeEntry.problem(self) -> Text {
+  if @is_diameter {
+    "Enter from {diameter_limits}, to a tenth. That makes {size_limits} mm round."
+  } else {
+    "Enter whole millimeters, from {size_limits}."
+  }
+}
+
+const size_limits = "{min_turn_mm.with_commas()} to {max_turn_mm.with_commas()}"
+
+// A diameter's size is rounded, so it can be up to half a millimeter past either limit.
+const diameter_limits = {
+  least = ((F64(min_turn_mm) - 0.5) / math.pi * 10.0).ceil() / 10.0
+  most = ((F64(max_turn_mm) + 0.5) / math.pi * 10.0).floor() / 10.0
+  "{least.to_fixed(1).with_commas()} to {most.to_fixed(1).with_commas()}"
+}
+
 pub data StretchEntry { key section: Section, least: Text, most: Text }
 
 pub fn StretchEntry.of(section: Section, stretch: Stretch) -> StretchEntry {
@@ -46,6 +67,8 @@ pub fn StretchEntry.stretch(self) -> Stretch? {
   (least, most) = (try read_tenths(@least), try read_tenths(@most))
   if least <= most { Stretch { least, most } } else { none }
 }
+
+pub const tenths_problem = "Enter from {percent(min_tenths)} to {percent(max_tenths)}, in tenths."
 
 pub data Draft { sizes: List<SizeEntry>, stretches: List<StretchEntry> }
 

@@ -41,6 +41,13 @@ test "a stretch is tenths of a percent from -5.0 to 10.0, with the least first" 
   expect stretch_from(least, most) is none
 }
 
+test "a bad figure's message gives its limits" {
+  expect by_size("").problem() == "Enter whole millimeters, from 300 to 50,000."
+  expect by_diameter("").problem()
+    == "Enter from 95.4 to 15,915.6, to a tenth. That makes 300 to 50,000 mm round."
+  expect tenths_problem == "Enter from -5.0 to 10.0, in tenths."
+}
+
 type ThreeDigits = Int where 0 <= it <= 999
 
 test "a comma before three digits parts the thousands just when no 0 leads the figure" (

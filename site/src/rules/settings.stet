@@ -1,10 +1,14 @@
 // The machine as it runs today: the sizes of its parts, and how far the sheet stretches.
 import ./machine { Part, Section }
 
-pub type Turn = Int where 300 <= it <= 50_000
+pub const min_turn_mm = 300
+pub const max_turn_mm = 50_000
+pub type Turn = Int where min_turn_mm <= it <= max_turn_mm
 
 // A stretch is counted in tenths of a percent, so 25 is 2.5%.
-pub type Tenths = Int where -50 <= it <= 100
+pub const min_tenths = -50
+pub const max_tenths = 100
+pub type Tenths = Int where min_tenths <= it <= max_tenths
 
 pub type OnePlace = Decimal(1)
 

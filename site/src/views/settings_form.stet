@@ -2,7 +2,7 @@
 import icons { Icon }
 import widgets/dialog
 import ../inquiry
-import ../rules/draft { Draft, SizeEntry, StretchEntry, read_tenths }
+import ../rules/draft { Draft, SizeEntry, StretchEntry, read_tenths, tenths_problem }
 import ../rules/settings { Stretch, standard }
 
 pub var is_open = false
@@ -115,11 +115,7 @@ view StretchRow(edit entry: StretchEntry, is_checked: Bool) {
       on.press={@entry = StretchEntry.of(section, Stretch {})}
     />
     <p class="problem" id="problem-{section.name}" hidden={not is_refused}>
-      if is_backward {
-        "The least can’t exceed the most."
-      } else {
-        "Enter from -5.0 to 10.0, in tenths."
-      }
+      if is_backward { "The least can’t exceed the most." } else { {tenths_problem} }
     </p>
   </div>
 }
@@ -158,13 +154,7 @@ view SizeRow(edit entry: SizeEntry, is_checked: Bool) {
       is_standard={@entry.size_mm() == standard_mm}
       on.press={@entry = SizeEntry { part, typed: "{standard_mm}" }}
     />
-    <p class="problem" id="problem-{part.name}" hidden={not is_refused}>
-      if @entry.is_diameter {
-        "Enter from 95.4 to 15,915.6, to a tenth. That makes 300 to 50,000 mm round."
-      } else {
-        "Enter whole millimeters, from 300 to 50,000."
-      }
-    </p>
+    <p class="problem" id="problem-{part.name}" hidden={not is_refused}>{@entry.problem()}</p>
   </div>
 }
 
