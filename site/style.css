@@ -45,20 +45,12 @@ h1, h2, h3 { margin: 0; font-family: var(--serif); font-weight: 700; line-height
 .tools { display: flex; flex-wrap: wrap; align-items: center; gap: 0.3rem 0.4rem }
 .tools strong { font: italic 700 0.9rem var(--serif) }
 
-.damaged { margin-top: 0.5rem; padding-left: 0.5rem; border-left: 3px solid; font-size: 0.85rem; line-height: 1.25 }
-
-.notice {
-  display: flex;
-  align-items: center;
-  gap: 0.75rem;
-  margin-bottom: 0.5rem;
-  padding-left: 0.5rem;
-  border-left: 3px solid;
-  font-size: 0.85rem;
-  font-weight: 700;
-  line-height: 1.25;
-}
+/* A notice about the settings. It can stand under the masthead, on the stage or in their form. */
+.notice { font-size: 0.85rem; font-weight: 700; line-height: 1.25 }
 .notice button { flex: none }
+.masthead + .notice, #stage .notice { padding-left: 0.5rem; border-left: 3px solid }
+.masthead + .notice { margin-top: 0.5rem; font-weight: 400 }
+#stage .notice { display: flex; align-items: center; gap: 0.75rem; margin-bottom: 0.5rem }
 
 .desk {
   display: flex;

@@ -83,9 +83,9 @@ test "a setting that can't be read is taken as standard, and the page says so" {
   tab = open_tab("/?answers=repeats.2843-5-1&settings=smooth_roll-29.forming-25_35")
   expect heading(tab) == "It’s probably the smooth roll"
   expect tab.texts(css("#label-dandy_roll span")) == ["Too big: 2,897 to 2,926 mm"]
-  expect tab.texts(css(".damaged"))
+  expect tab.texts(css(".masthead + .notice"))
     == ["A setting in this link couldn’t be read, so it’s taken as standard."]
-  expect open_tab("/?settings=forming-25_35").count(css(".damaged")) == 0
+  expect open_tab("/?settings=forming-25_35").count(css(".notice")) == 0
 }
 
 test "settings stay in the address at every step, and outlast Start over" {

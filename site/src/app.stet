@@ -26,7 +26,7 @@ view Page() {
       </div>
     </header>
     if inquiry.address.has_damaged_setting {
-      <p class="damaged" role="alert">
+      <p class="notice" role="alert">
         "A setting in this link couldn’t be read, so it’s taken as standard."
       </p>
     }

@@ -26,7 +26,7 @@ test "the largest settings and reading are judged, and fit a phone" {
     "/?answers=repeats.999999-9999-20&ask=spacing&settings={(sizes + stretches).join(".")}"
   )
   tab.resize(340, 700)
-  expect tab.count(css(".gauge .fits")) == 19 and tab.count(css(".damaged")) == 0
+  expect tab.count(css(".gauge .fits")) == 19 and tab.count(css(".notice")) == 0
   expect not tab.overflows_horizontally(css("html"))
 }
 

@@ -36,7 +36,7 @@ test "a standard link stays standard when its answers go, whatever is saved" {
   tab = open_tab(link)
   tab.click(button)
   tab.reload()
-  expect not tab.is_visible("Not standard") and tab.count(css(".damaged")) == 0
+  expect not tab.is_visible("Not standard") and tab.count(css(".masthead + .notice")) == 0
   expect open_tab("/").address() == "/?settings={example_link}"
 }
 

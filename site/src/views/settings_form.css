@@ -30,7 +30,7 @@ input { width: 100%; min-width: 0; padding-inline: 0.4rem; text-align: end }
 input[aria-invalid="true"] { border-color: var(--suspect) }
 .problem { grid-column: 1 / -1; color: var(--suspect); font-size: 0.85rem }
 
-.replacing { padding-block: 0.5rem; border-top: 1px solid var(--rule); font-size: 0.85rem; font-weight: 700; line-height: 1.25 }
+.notice { padding-block: 0.5rem; border-top: 1px solid var(--rule) }
 
 footer { display: flex; gap: 0.5rem; border-top: 1px solid var(--rule) }
 footer .ghost { margin-right: auto }

@@ -61,7 +61,7 @@ pub view SettingsForm() {
         }
       </div>
       if inquiry.overrides_saved_settings {
-        <p class="replacing" role="alert">
+        <p class="notice" role="alert">
           "Saving replaces your saved settings, which aren’t in use here."
         </p>
       }
