@@ -12,6 +12,7 @@
   --suspect: light-dark(#c2331a, #ff8466);
   --tint: color-mix(in srgb, var(--suspect) 13%, var(--page));
   --serif: Georgia, "Liberation Serif", "Times New Roman", serif;
+  --overview-height: 5rem;
 
   --background: var(--page);
   --foreground: var(--ink);
@@ -22,7 +23,7 @@
 }
 
 /* This keeps whatever is focused or scrolled to from ending up under the miniature machine. */
-html { scroll-padding-block: 5.5rem 0.5rem }
+html { scroll-padding-block: calc(var(--overview-height) + 0.5rem) 0.5rem }
 
 body { background: var(--page); color: var(--ink) }
 

@@ -15,7 +15,7 @@ figure { position: relative; z-index: 3; margin: 0.7rem 0 0; border-top: 2px sol
   align-items: baseline;
   justify-content: start;
   gap: 0 0.6rem;
-  width: var(--share);
+  width: 25%;
   padding: 0.2rem 0;
   border-radius: 0;
   color: var(--soft-ink);
@@ -26,7 +26,9 @@ figure { position: relative; z-index: 3; margin: 0.7rem 0 0; border-top: 2px sol
 
 .labels { display: flex }
 .group { display: flex; flex-direction: column }
-.group .kicker { display: none; position: sticky; left: 0; align-self: start; padding-right: 0.5rem; font-size: 0.66rem }
+
+/* The sections' buttons don't slide with the drawing, so each column names its own section. */
+.group .kicker { position: sticky; left: 0; align-self: start; padding-right: 0.5rem; font-size: 0.66rem }
 
 /* A row has room for its longest reason, so that the page doesn't jump as parts are ruled out. */
 .members { display: grid; flex: 1; grid-auto-flow: column; grid-auto-columns: minmax(0, 1fr); min-height: 3.5rem }
@@ -78,13 +80,9 @@ figcaption button { flex: none; color: inherit; font: inherit }
   figcaption button { display: none }
 }
 
-/* With the whole drawing in sight, there's nowhere for a section's button to slide it. */
+/* With the whole drawing in sight, each section's button heads its column, and has nowhere to slide
+   it. figure.stet tells this from the hidden headings. */
 @media (width >= 75rem) {
-  .sections button { pointer-events: none }
-}
-
-/* The headings don't slide with the drawing, so each column names its own section. */
-@media (width < 75rem) {
-  .sections button { width: 25% }
-  .group .kicker { display: block }
+  .sections button { width: var(--share); pointer-events: none }
+  .group .kicker { display: none }
 }

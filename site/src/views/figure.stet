@@ -1,4 +1,5 @@
 // The machine, with a label for each part.
+import browser
 import page
 import ../drawing/layout
 import ../inquiry
@@ -47,11 +48,17 @@ pub view Figure() {
 // Where the drawing is wider than the screen, this slides it to the leftmost of these parts and
 // their labels, without scrolling the page.
 fn slide_to(parts: [Part]) {
-  if Window.matches_media("(min-width: 75rem)") { return }
+  if not can_slide() { return }
   selectors = parts.flat_map(part => ["[data-part={part.name}]", "#label-{part.name}"])
   left = selectors.filter_map(selector => page.rect(selector)?.x).min() else return
   plate = page.rect(".plate") else return
   Window.scroll("scroller", (left - plate.x - slide_margin).to_int_clamped(), 0)
+}
+
+// figure.css shows the columns' own headings just where the drawing can slide. Measuring the
+// drawing instead would move every page test to Chromium.
+fn can_slide() -> Bool {
+  document.query_selector(".group .kicker") is some(heading) and heading.check_visibility()
 }
 
 fn caption(current: Spotlight?, settings: Settings, has_suspects: Bool) -> Text {

@@ -12,8 +12,8 @@ g { transition: stroke 0.6s }
     top: 0;
     z-index: 2;
     width: 100%;
-    height: 5rem;
-    margin-top: -5rem;
+    height: var(--overview-height);
+    margin-top: calc(-1 * var(--overview-height));
     background: var(--page);
   }
 }
