@@ -4,14 +4,18 @@ import ./helpers { heading, measure, suspects_shown }
 
 with test_tabs
 
+// This begins with the example in README.md.
 test "a dark mark every 2,830 mm is traced to the dandy roll" {
   tab = open_tab("/")
   tab.click("Evenly spaced")
+  expect heading(tab) == "How far apart are the marks?"
   measure(tab, "2830")
+  expect suspects_shown(tab) == ["Dandy roll", "Grooved roll", "Smooth roll"]
   expect heading(tab) == "How does it look against the light?"
   tab.click("Darker")
   expect heading(tab) == "It’s probably the dandy roll" and suspects_shown(tab) == ["Dandy roll"]
   expect tab.texts(css(".checks h3")) == ["A dented cover"]
+  expect tab.address() == "/?answers=repeats.2830-20-1.dark"
   expect tab.is_visible("Strobe the cover for a flat or a crease in the mesh.")
   expect tab.texts(css(".more button")) == ["Shape", "Face", "Surface", "Position"]
 
