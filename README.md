@@ -111,7 +111,7 @@ These are only tested, including which figures are bad, and that what's saved is
 - A comma parts the thousands if it stands where they do, and is otherwise a decimal mark. A figure that begins with 0, after any sign, has no thousands, so `0,500` is a half.
 - A bad figure is marked at its field. Putting one setting or all back to standard fills in the form, and takes effect when you save.
 - Saving keeps your answers and typed measurement, and judges them afresh. Back undoes that in its own tab, and leaves your saved settings alone.
-- The bare address opens with the settings that you last saved in this browser. Any other link is judged by its own, standard if it has none, and doesn't change your saved ones.
+- The bare address opens with the settings that you last saved in this browser. Any other link is judged by its own, standard if it has none, and doesn't change your saved ones. A save in another tab doesn't change the settings in use here.
 - When the settings in use aren't your saved ones, the page says so above the question or the result, and Machine settings warns that saving replaces them. Neither shows if your saved settings are standard. **Use my saved settings** applies them as a save does.
 
 ### Practice and the drawing
